@@ -1,0 +1,33 @@
+// Amounts of money, in whole cents, and percentages.
+
+pub type Money = Decimal(2)
+
+// The most that an invoice's prices may come to. Not far above this, the older routine's floats
+// can't tell one cent from the next, so there would be no old figures to compare with.
+pub const max_amount: Money = 1_000_000_000_000
+
+pub type Amount = Money where 0 <= it <= max_amount
+
+pub type Percent = Decimal(4) where 0 <= it <= 100
+
+// 100%, in a Percent's units.
+pub const hundred_percent = 1_000_000
+
+// Says that `rounded` is `numerator / denominator` cents, to the nearest cent with a half going up.
+pub spec fn is_rounded(rounded: Money, numerator: Int, denominator: Int) -> Bool {
+  -denominator < 2 * (rounded.units * denominator - numerator) <= denominator
+}
+
+// Returns the fraction `part / whole` of an amount. This is the only place that rounds money.
+pub fn fraction(amount: Amount, part: Int, whole: Int) -> Amount {
+  require 0 <= part <= whole and whole > 0
+
+  claim is_rounded(result, amount.units * part, whole)
+  claim result <= amount
+
+  amount.mul_div(part, whole, :half_up) else never
+}
+
+expect fraction(0.25, 1, 2) == 0.13
+expect fraction(10, 1, 3) == 3.33
+expect fraction(max_amount, hundred_percent, hundred_percent) == max_amount
