@@ -92,6 +92,11 @@ pub spec fn is_stack(spreads: [Spread], discounts: [Discount], listed: [Amount])
   }
 }
 
+// All that one line has had from these spreads.
+pub spec fn given(spreads: [Spread], index: Int) -> Int {
+  spreads.sum(each => each.shares.get(index)?.units else 0)
+}
+
 // Applies the discounts in order, each to what the earlier ones left.
 pub fn stack(discounts: [Discount], listed: [Amount]) -> List<Spread> {
   require listed.sum(amount => amount.units) <= money.max_amount.units
@@ -102,11 +107,22 @@ pub fn stack(discounts: [Discount], listed: [Amount]) -> List<Spread> {
       == listed.sum(amount => amount.units) - result.sum(each => each.amount.units)
   }
 
+  claim if succeeds {
+    every index, amount in listed {
+      left_after(result, listed)[index].units == amount.units - given(result, index)
+        and if discounts.all(each => each.excludes.has(index + 1)) { given(result, index) == 0 }
+    }
+  }
+
   var spreads = List<Spread>()
   for at, discount in discounts {
     invariant is_stack(spreads, discounts[..at], listed)
     invariant left_after(spreads, listed).sum(left => left.units)
       == listed.sum(amount => amount.units) - spreads.sum(each => each.amount.units)
+    invariant every index, amount in listed {
+      left_after(spreads, listed)[index].units == amount.units - given(spreads, index)
+        and if discounts.all(each => each.excludes.has(index + 1)) { given(spreads, index) == 0 }
+    }
 
     spreads.push(spread(discount, left_after(spreads, listed)))
   }

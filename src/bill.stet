@@ -1,0 +1,147 @@
+// The corrected invoice: what each line is charged, after its discounts and with its tax.
+import ./discounts { Spread, given, is_stack, left_after }
+import ./document { Document, Figures, Row }
+import ./invoice { Invoice, Line, Quantity }
+import ./money { Amount, Money, fraction, max_amount }
+import ./tax { Rate, is_tax_on, tax_on }
+
+// A line, with the `amount` that its discounts left of it.
+pub data Charge {
+  unit_price: Amount,
+  quantity: Quantity,
+  rate: Rate,
+  includes_tax: Bool,
+  amount: Amount,
+} where amount.units <= unit_price.units * quantity <= max_amount.units
+
+// Returns the figures for this many of the line's units, taken together.
+pub fn Charge.for_units(self, units: Int) -> Figures {
+  require 0 <= units <= @quantity
+
+  claim if units == @quantity { result.discount == @unit_price * units - @amount }
+
+  amount = fraction(@amount, units, @quantity)
+  tax = tax_on(amount, @rate, @includes_tax)
+  net: Money = if @includes_tax { amount - tax } else { amount }
+  Figures { discount: @unit_price * units - amount, net, tax, total: net + tax }
+}
+
+pub type Bill {
+  pub readonly listed: List<Amount>,  // each line before any discount
+  pub readonly spreads: List<Spread>,
+  pub readonly charges: List<Charge>,
+  pub readonly document: Document,
+}
+  claim @document.rows.size == @charges.size
+  claim every index, charge in @charges {
+    @document.rows[index] == Row {
+      line: index + 1,
+      quantity: charge.quantity,
+      figures: charge.for_units(charge.quantity),
+    }
+  }
+
+pub type Problem = too_much | excludes_missing_line(discount: Text, line: Int)
+
+// Says that a line's figures are its price, less its discount, with the right tax.
+spec fn is_priced(figures: Figures, line: Line, rate: Rate) -> Bool {
+  amount = if line.includes_tax { figures.total } else { figures.net }
+  amount.units == line.unit_price.units * line.quantity - figures.discount.units
+    and 0 <= amount <= max_amount
+    and 0 <= figures.tax <= amount
+    and is_tax_on(figures.tax, amount, rate, line.includes_tax)
+}
+
+// `rates` has the tax rate of each line.
+pub fn Bill.new(invoice: Invoice, rates: [Rate]) -> Bill {
+  require rates.size == invoice.lines.size
+
+  claim if succeeds {
+    result.listed.size == invoice.lines.size and result.document.rows.size == invoice.lines.size
+  }
+
+  claim if succeeds { is_stack(result.spreads, invoice.discounts, result.listed) }
+  claim if succeeds {
+    every index, line in invoice.lines {
+      result.listed[index].units == line.unit_price.units * line.quantity
+        and result.document.rows[index].quantity == line.quantity
+        and is_priced(result.document.rows[index].figures, line, rates[index])
+    }
+  }
+
+  // A line's discount is its shares, and the lines' discounts add up to the invoice's.
+  claim if succeeds {
+    every index, row in result.document.rows {
+      row.figures.discount.units == given(result.spreads, index)
+    }
+  }
+
+  claim if succeeds {
+    result.document.totals.discount.units == result.spreads.sum(each => each.amount.units)
+  }
+
+  // A line that every discount excludes is charged in full.
+  claim if succeeds {
+    every row in result.document.rows {
+      if invoice.discounts.all(each => each.excludes.has(row.line)) { row.figures.discount == 0 }
+    }
+  }
+
+  check_exclusions(invoice)
+  listed = listed_amounts(invoice.lines)
+  spreads = discounts.stack(invoice.discounts, listed)
+  left = left_after(spreads, listed)
+
+  var charges = List<Charge>(), document = Document()
+  for index, line in invoice.lines {
+    invariant document.totals.discount.units
+      == listed[..index].sum(amount => amount.units) - left[..index].sum(amount => amount.units)
+    invariant document.rows.size == index
+    invariant every at, row in document.rows {
+      row.line == at + 1 and row.figures.discount == listed[at] - left[at]
+    }
+
+    Line { unit_price, quantity, includes_tax, .. } = line
+    charge = Charge { unit_price, quantity, rate: rates[index], includes_tax, amount: left[index] }
+    charges.push(charge)
+    document.add(Row { line: index + 1, quantity, figures: charge.for_units(quantity) })
+  }
+
+  prove left.size == listed.size
+  prove listed[..invoice.lines.size] == listed and left[..invoice.lines.size] == left
+  prove document.totals.discount.units
+    == listed.sum(amount => amount.units) - left.sum(amount => amount.units)
+  Bill { listed, spreads, charges, document }
+}
+
+// A mistyped number would otherwise discount the very line that it was meant to leave out.
+fn check_exclusions(invoice: Invoice) {
+  for discount in invoice.discounts {
+    for line in discount.excludes {
+      if not (1 <= line <= invoice.lines.size) {
+        fail Problem.excludes_missing_line(discount.name, line)
+      }
+    }
+  }
+}
+
+fn listed_amounts(lines: [Line]) -> List<Amount> {
+  claim fails == (lines.sum(line => line.unit_price.units * line.quantity) > max_amount.units)
+  claim if succeeds {
+    result.size == lines.size
+      and result.sum(amount => amount.units) <= max_amount.units
+      and every index, line in lines {
+        result[index].units == line.unit_price.units * line.quantity
+      }
+  }
+
+  var amounts = List<Amount>(), subtotal: Amount = 0
+  for line in lines {
+    cents = line.unit_price.units.checked_mul(line.quantity) else fail Problem.too_much
+    amount = Amount.of(Money.units(cents)) else fail Problem.too_much
+    subtotal = Amount.of(subtotal + amount) else fail Problem.too_much
+    amounts.push(amount)
+  }
+
+  amounts
+}

@@ -1,0 +1,27 @@
+import ./samples { invoice_of, line, offer }
+
+test "stacked discounts over taxed, tax-inclusive and exempt lines" {
+  lines = [line(10, 3), line(10.5, includes_tax: true), line(20)]
+  offers = [offer(:percent(10), [3]), offer(:amount(5))]
+  bill = Bill(invoice_of(lines, offers), [:percent(20), :percent(5), :exempt])
+  expect bill.document.rows.map(row => row.figures) == [
+    Figures { discount: 5.39, net: 24.61, tax: 4.92, total: 29.53 },
+    Figures { discount: 1.89, net: 8.2, tax: 0.41, total: 8.61 },
+    Figures { discount: 1.77, net: 18.23, tax: 0, total: 18.23 },
+  ]
+  expect bill.document.totals == Figures { discount: 9.05, net: 51.04, tax: 5.33, total: 56.37 }
+}
+
+test "a discount can't exclude a line that isn't there" {
+  number = each(-1, 0, 2)
+  expect Bill(invoice_of([line(1)], [offer(:percent(10), [number])]), [
+    :exempt,
+  ]) fails Problem.excludes_missing_line("Offer", _)
+}
+
+test "prices may come to the limit, and no more" {
+  expect Bill(invoice_of([line(max_amount)]), [:percent(100)]).document.totals.total
+    == max_amount * 2
+  expect Bill(invoice_of([line(max_amount), line(0.01)]), [:exempt, :exempt]) fails Problem.too_much
+  expect Bill(invoice_of([line(2, Int.max_value())]), [:exempt]) fails Problem.too_much
+}

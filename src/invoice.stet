@@ -1,0 +1,24 @@
+// An invoice as the accounts team writes it, before anything is worked out.
+import time
+import ./discounts { Discount }
+import ./money { Amount }
+
+pub type Quantity = Int where it >= 1
+
+pub data Line {
+  description: Text,
+  category: Text,  // which of the country's tax rates applies
+  unit_price: Amount,
+  quantity: Quantity = 1,
+  includes_tax: Bool = false,
+}
+
+pub data Invoice {
+  number: Text,
+  customer: Text,
+  date: time.Date,
+  country: Text,
+  currency: Text,
+  lines: List<Line>,
+  discounts: List<Discount> = [],
+}

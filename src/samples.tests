@@ -1,0 +1,31 @@
+// Builds invoices for the other modules' tests.
+import time
+import ./discounts { Discount, Off }
+import ./invoice { Invoice, Line, Quantity }
+import ./money { Amount }
+
+pub fn line(
+  unit_price: Amount,
+  quantity: Quantity = 1,
+  category: Str = "standard",
+  includes_tax: Bool = false,
+) -> Line {
+  Line { description: "Item", category, unit_price, quantity, includes_tax }
+}
+
+pub fn offer(off: Off, excludes: [Int] = []) -> Discount {
+  Discount { name: "Offer", off, excludes: Set.of(excludes) }
+}
+
+// In Great Britain on this date, "standard" is 20%, "reduced" is 5% and "zero" is 0%.
+pub fn invoice_of(lines: [Line], discounts: [Discount] = []) -> Invoice {
+  Invoice {
+    number: "INV-1",
+    customer: "Ann",
+    date: time.Date.of(2026, 3, 2) else panic("that's a date"),
+    country: "GB",
+    currency: "GBP",
+    lines,
+    discounts,
+  }
+}

@@ -1,0 +1,40 @@
+// Works out the tax on an amount in whole cents.
+import ./money { Amount, Percent, fraction, hundred_percent, is_rounded }
+
+// Neither an exempt line nor one at 0% bears tax, but an invoice shows them apart.
+pub type Rate = exempt | percent(Percent)
+
+pub fn Rate.text(self) -> Text {
+  match self {
+    :exempt => "exempt"
+    :percent(percent) => "{percent.text().without_trailing_zeros()}%"
+  }
+}
+
+pub spec fn is_tax_on(tax: Amount, amount: Amount, rate: Rate, includes_tax: Bool) -> Bool {
+  match rate {
+    :exempt => tax == 0
+    :percent(percent) => is_rounded(
+      tax,
+      amount.units * percent.units,
+      if includes_tax { 1_000_000 + percent.units } else { 1_000_000 },
+    )
+  }
+}
+
+// Returns the tax that's inside the amount if `includes_tax`, or else the tax to add to it.
+pub fn tax_on(amount: Amount, rate: Rate, includes_tax: Bool) -> Amount {
+  claim is_tax_on(result, amount, rate, includes_tax)
+  claim result <= amount
+
+  :percent(percent) = rate else return 0
+  whole = if includes_tax { hundred_percent + percent.units } else { hundred_percent }
+  fraction(amount, percent.units, whole)
+}
+
+expect tax_on(10, :percent(20), includes_tax: false) == 2
+expect tax_on(10, :percent(20), includes_tax: true) == 1.67
+expect tax_on(2.5, :percent(5), includes_tax: false) == 0.13
+expect tax_on(10, :exempt, includes_tax: true) == 0
+expect Rate.percent(5.5).text() == "5.5%" and Rate.percent(20).text() == "20%"
+expect Rate.percent(0).text() == "0%"
