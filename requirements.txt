@@ -1,0 +1,2 @@
+# The older module needs no packages.
+# files: legacy/billing.py

@@ -1,0 +1,43 @@
+// The way in to the older Python module, legacy/billing.py. legacy.py answers the port.
+import time
+import ./invoice { Invoice }
+import ./money { Percent }
+import ./tax { Rate }
+
+pub data UnknownRate { message: Text }
+
+pub port Legacy {
+  // Returns the rate as a fraction, or none for a line that's exempt.
+  tax_rate(country: Str, category: Str, date: time.Date) readonly -> F64? fails UnknownRate
+}
+
+pub data NoRate { line: Int, reason: Text }
+
+// Looks up each line's rate, as it was on the invoice's date.
+pub fn tax_rates(invoice: Invoice) -> List<Rate> {
+  var rates = List<Rate>()
+  for index, line in invoice.lines {
+    found = Legacy.tax_rate(invoice.country, line.category, invoice.date) catch e {
+      fail NoRate { line: index + 1, reason: e.message }
+    }
+
+    rates.push(exact_rate(found) else fail NoRate {
+      line: index + 1,
+      reason: "its tax rate isn't from 0% to 100% with at most four decimal places",
+    })
+  }
+
+  rates
+}
+
+type Fraction = Decimal(6)
+
+// Takes a float for the digits that it prints as, so 0.077 is exactly 7.7%. It never rounds one.
+fn exact_rate(found: F64?) -> Rate? {
+  float = found else return :exempt
+  fraction = try Fraction.from_float(float, :floor)
+  if Fraction.from_float(float, :ceiling) != fraction or not (0 <= fraction <= 1) { return none }
+
+  // Both count millionths.
+  :percent(Percent.units(fraction.units))
+}
