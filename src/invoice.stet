@@ -1,9 +1,12 @@
 // An invoice as the accounts team writes it, before anything is worked out.
+import json { Json }
 import time
 import ./discounts { Discount }
 import ./money { Amount }
 
 pub type Quantity = Int where it >= 1
+
+pub type Lines = List<Line> where it.size > 0, "an invoice needs a line"
 
 pub data Line {
   description: Text,
@@ -13,12 +16,12 @@ pub data Line {
   includes_tax: Bool = false,
 }
 
-pub data Invoice {
+pub data Invoice is Json {
   number: Text,
   customer: Text,
   date: time.Date,
   country: Text,
   currency: Text,
-  lines: List<Line>,
+  lines: Lines,
   discounts: List<Discount> = [],
 }

@@ -28,6 +28,11 @@ pub fn fraction(amount: Amount, part: Int, whole: Int) -> Amount {
   amount.mul_div(part, whole, :half_up) else never
 }
 
+pub fn written(amount: Money) -> Text { amount.text().with_commas() }
+
+pub fn percent_text(percent: Percent) -> Text { "{percent.text().without_trailing_zeros()}%" }
+
+expect written(-1234.5) == "-1,234.50"
 expect fraction(0.25, 1, 2) == 0.13
 expect fraction(10, 1, 3) == 3.33
 expect fraction(max_amount, hundred_percent, hundred_percent) == max_amount

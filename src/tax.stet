@@ -7,7 +7,7 @@ pub type Rate = exempt | percent(Percent)
 pub fn Rate.text(self) -> Text {
   match self {
     :exempt => "exempt"
-    :percent(percent) => "{percent.text().without_trailing_zeros()}%"
+    :percent(percent) => money.percent_text(percent)
   }
 }
 

@@ -1,0 +1,19 @@
+=== Invoice INV-1042 ===
+Harbour Books, 2026-03-02, in GBP
+
+Line  Item       Qty  Price      Rate  Discount    Net   Tax  Total
+   1  Desk lamp    3  19.99       20%     13.00  46.97  9.39  56.36
+   2  Firewood     2   7.35  incl. 5%      3.19  10.96  0.55  11.51
+   3  Atlas        1  24.50        0%      5.30  19.20  0.00  19.20
+   4  Stamps      10   0.87    exempt      0.91   7.79  0.00   7.79
+      Totals                              22.40  84.92  9.94  94.86
+
+Discount                           On    Off
+1. Trade, 12.5%, not on line 4  99.17  12.40
+2. Voucher                      95.47  10.00
+
+Rate      Net   Tax
+20%     46.97  9.39
+5%      10.96  0.55
+0%      19.20  0.00
+exempt   7.79  0.00

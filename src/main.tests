@@ -1,0 +1,63 @@
+// These tests run the real main, and the real Python module, on a simulated machine.
+import server/scenarios { CommandResult, run_command, write_file }
+
+const bookshop: Str = embed "../examples/bookshop.json"
+const bookshop_output: Str = embed "../examples/bookshop.txt"
+
+fn with_tool(scene: fn()) {
+  scenarios.run(main, autostart: false, files: [("bookshop.json", bookshop)], scene)
+}
+
+test "the example is printed in full" with scenarios {
+  with_tool(() => {
+    expect run_command("bookshop.json") == CommandResult { stdout: bookshop_output }
+  })
+}
+
+// Each case changes one thing in the example.
+table Mistake      | from: Str        | to: Str         | message: Str {
+  part_of_a_cent   | "19.99"          | "19.995"        | `"lines[0].unit_price": must have at most 2 digits after the point`
+  negative_price   | "19.99"          | "-19.99"        | `"lines[0].unit_price": must be 0 to 1000000000000`
+  no_units         | `"quantity": 10` | `"quantity": 0` | `"lines[3].quantity": must be at least 1`
+  over_100_percent | "12.5"           | "100.5"         | `"discounts[0].off.percent": must be 0 to 100`
+  misspelled_field | "excludes"       | "exclude"       | `"discounts[0]": line 14: exclude isn't allowed here. Did you mean excludes?`
+  no_such_day      | "2026-03-02"     | "2026-02-30"    | `"date": must be a date, such as 2026-01-02`
+  unknown_country  | `"GB"`           | `"XX"`          | `invoice line 1: there are no tax rates for the country XX`
+  before_any_rate  | "2026-03-02"     | "1999-03-02"    | `invoice line 1: GB has no standard rate for 1999-03-02`
+  missing_line     | "[4]"            | "[5]"           | `the discount "Trade" excludes line 5, which isn't on the invoice`
+  large_discount   | "10.00"          | "95.48"         | `the discount "Voucher" is 95.48, but its lines have only 95.47 left`
+  too_much         | "19.99"          | "400000000000"  | `the prices come to more than 1,000,000,000,000.00`
+}
+
+test "a mistake in an invoice is refused, with the reason" with scenarios {
+  mistake = each(Mistake.all)
+  with_tool(() => {
+    write_file("bad.json", bookshop.replace(mistake.from, mistake.to))
+    expect run_command("bad.json")
+      == CommandResult { exit_code: 1, stderr: "penny: bad.json: {mistake.message}\n" }
+  })
+}
+
+test "a file that's refused doesn't stop the others" with scenarios {
+  with_tool(() => {
+    expect run_command("bookshop.json absent bookshop.json") == CommandResult {
+      exit_code: 1,
+      stdout: "{bookshop_output}\n{bookshop_output}",
+      stderr: "penny: absent: no such file or folder\n",
+    }
+  })
+}
+
+test "a file has to be named" with scenarios {
+  with_tool(() => { expect run_command("").exit_code == 2 })
+}
+
+test "an invoice's text can't forge a line or control the terminal" {
+  var source: Text = bookshop
+  for text in ["INV-1042", "Harbour Books", "GBP", "Desk lamp", "Trade", "Voucher"] {
+    source = source.replace(text, `a\n\u001b[2J`)
+  }
+
+  printed = corrected(source.bytes)
+  expect not printed.has(27) and printed.lines().size == bookshop_output.lines().size
+}

@@ -1,0 +1,89 @@
+// Lays out invoices and credit notes as plain text.
+import printf
+import unicode
+import ./bill { Bill }
+import ./document { Document, Figures }
+import ./invoice { Invoice }
+import ./money { Money, written }
+
+pub fn invoice_text(invoice: Invoice, bill: Bill) -> Text {
+  var sections: List<Text> = [
+    heading(
+      "Invoice {invoice.number}",
+      "{invoice.customer}, {invoice.date}, in {invoice.currency}",
+    ),
+    rows_table(invoice, bill, bill.document),
+  ]
+  if not invoice.discounts.is_empty() { sections.push(discounts_table(invoice, bill)) }
+  sections.push(rates_table(bill, bill.document))
+  sections.join("\n")
+}
+
+fn heading(title: Str, details: Str) -> Text {
+  "=== {printf.replace_control_chars(title)} ===\n{printf.replace_control_chars(details)}\n"
+}
+
+fn rows_table(invoice: Invoice, bill: Bill, document: Document) -> Text {
+  var cells: List<List<Text>> = [
+    ["Line", "Item", "Qty", "Price", "Rate", "Discount", "Net", "Tax", "Total"],
+  ]
+  for row in document.rows {
+    charge = bill.charges[row.line - 1]
+    item: List<Text> = [
+      "{row.line}",
+      invoice.lines[row.line - 1].description,
+      row.quantity.with_commas(),
+      written(charge.unit_price),
+      if charge.includes_tax { "incl. {charge.rate.text()}" } else { charge.rate.text() },
+    ]
+    cells.push(item + figure_cells(row.figures))
+  }
+
+  label: List<Text> = ["", "Totals", "", "", ""]
+  cells.push(label + figure_cells(document.totals))
+  unicode.format_table(cells, [
+    :right,
+    :left,
+    :right,
+    :right,
+    :right,
+    :right,
+    :right,
+    :right,
+    :right,
+  ])
+}
+
+pub fn figure_cells(figures: Figures) -> List<Text> {
+  [figures.discount, figures.net, figures.tax, figures.total].map(figure => written(figure))
+}
+
+fn discounts_table(invoice: Invoice, bill: Bill) -> Text {
+  var cells: List<List<Text>> = [["Discount", "On", "Off"]]
+  for index, discount in invoice.discounts {
+    var terms = "{index + 1}. {discount.name}"
+    if discount.off is :percent(percent) { terms += ", {money.percent_text(percent)}" }
+    if not discount.excludes.is_empty() {
+      noun = if discount.excludes.size == 1 { "line" } else { "lines" }
+      numbers = discount.excludes.keys().sorted().map(number => "{number}")
+      terms += ", not on {noun} {numbers.join(", ")}"
+    }
+
+    spread = bill.spreads[index]
+    cells.push([terms, written(spread.base), written(spread.amount)])
+  }
+
+  unicode.format_table(cells, [:left, :right, :right])
+}
+
+fn rates_table(bill: Bill, document: Document) -> Text {
+  var by_rate = Map<Text, Figures>()
+  for row in document.rows {
+    edit sum = by_rate.get_or_insert(bill.charges[row.line - 1].rate.text(), Figures {})
+    sum = sum.plus(row.figures)
+  }
+
+  var cells: List<List<Text>> = [["Rate", "Net", "Tax"]]
+  for rate, sum in by_rate { cells.push([rate, written(sum.net), written(sum.tax)]) }
+  unicode.format_table(cells, [:left, :right, :right])
+}
