@@ -13,5 +13,9 @@
   "discounts": [
     { "name": "Trade", "off": { "percent": 12.5 }, "excludes": [4] },
     { "name": "Voucher", "off": { "amount": 10.00 } }
+  ],
+  "credit_notes": [
+    { "number": "CN-7", "date": "2026-03-09", "items": [{ "line": 1, "quantity": 1 }] },
+    { "number": "CN-8", "date": "2026-03-20", "items": [{ "line": 1, "quantity": 1 }, { "line": 2, "quantity": 1 }] }
   ]
 }

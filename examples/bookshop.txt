@@ -17,3 +17,25 @@ Rate      Net   Tax
 5%      10.96  0.55
 0%      19.20  0.00
 exempt   7.79  0.00
+
+=== Credit note CN-7 ===
+Harbour Books, 2026-03-09, in GBP, against invoice INV-1042
+
+Line  Item       Qty  Price  Rate  Discount    Net   Tax  Total
+   1  Desk lamp    1  19.99   20%      4.33  15.66  3.13  18.79
+      Totals                           4.33  15.66  3.13  18.79
+
+Rate    Net   Tax
+20%   15.66  3.13
+
+=== Credit note CN-8 ===
+Harbour Books, 2026-03-20, in GBP, against invoice INV-1042
+
+Line  Item       Qty  Price      Rate  Discount    Net   Tax  Total
+   1  Desk lamp    1  19.99       20%      4.34  15.65  3.13  18.78
+   2  Firewood     1   7.35  incl. 5%      1.59   5.49  0.27   5.76
+      Totals                               5.93  21.14  3.40  24.54
+
+Rate    Net   Tax
+20%   15.65  3.13
+5%     5.49  0.27

@@ -1,6 +1,6 @@
 // The corrected invoice: what each line is charged, after its discounts and with its tax.
 import ./discounts { Spread, given, is_stack, left_after }
-import ./document { Document, Figures, Row }
+import ./document { Column, Document, Figures, Row, cents }
 import ./invoice { Invoice, Line, Quantity }
 import ./money { Amount, Money, fraction, max_amount }
 import ./tax { Rate, is_tax_on, tax_on }
@@ -18,12 +18,34 @@ pub data Charge {
 pub fn Charge.for_units(self, units: Int) -> Figures {
   require 0 <= units <= @quantity
 
+  claim result.net + result.tax == result.total
+  claim if units == 0 { result == Figures {} }
   claim if units == @quantity { result.discount == @unit_price * units - @amount }
 
   amount = fraction(@amount, units, @quantity)
   tax = tax_on(amount, @rate, @includes_tax)
   net: Money = if @includes_tax { amount - tax } else { amount }
   Figures { discount: @unit_price * units - amount, net, tax, total: net + tax }
+}
+
+pub proof fn more_units_cost_more(charge: Charge, fewer: Int, more: Int) {
+  require 0 <= fewer <= more <= charge.quantity
+
+  claim every column: Column {
+    cents(charge.for_units(fewer), column) <= cents(charge.for_units(more), column)
+  }
+
+  small = fraction(charge.amount, fewer, charge.quantity)
+  large = fraction(charge.amount, more, charge.quantity)
+  money.rounding_keeps_order(
+    small,
+    large,
+    charge.amount.units * fewer,
+    charge.amount.units * more,
+    charge.quantity,
+    charge.unit_price.units * (more - fewer),
+  )
+  tax.tax_grows_slowly(small, large, charge.rate, charge.includes_tax)
 }
 
 pub type Bill {

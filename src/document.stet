@@ -3,6 +3,18 @@ import ./money { Money }
 
 pub data Figures { discount: Money = 0, net: Money = 0, tax: Money = 0, total: Money = 0 }
 
+// Lets a claim say the same thing of each of the four figures.
+pub type Column = discount | net | tax | total
+
+pub spec fn cents(figures: Figures, column: Column) -> Int {
+  match column {
+    :discount => figures.discount.units
+    :net => figures.net.units
+    :tax => figures.tax.units
+    :total => figures.total.units
+  }
+}
+
 pub fn Figures.plus(self, other: Figures) -> Figures {
   Figures {
     discount: @discount + other.discount,
@@ -22,7 +34,8 @@ pub fn Figures.minus(self, other: Figures) -> Figures {
 }
 
 // Some units of one of the invoice's lines. `line` is its number, which starts at 1.
-pub data Row { line: Int, quantity: Int, figures: Figures }
+// `earlier` is how many of its units were credited before this row.
+pub data Row { line: Int, quantity: Int, earlier: Int = 0, figures: Figures }
 
 pub type Document { pub readonly rows: List<Row> = [], pub readonly totals: Figures = Figures {} }
   // The rows add up to the totals, both down and across.

@@ -16,6 +16,13 @@ pub data Line {
   includes_tax: Bool = false,
 }
 
+// Some units of a line, by its number, which starts at 1.
+pub data Item { line: Int, quantity: Quantity }
+
+pub type Items = List<Item> where it.size > 0, "a credit note needs an item"
+
+pub data CreditNote { number: Text, date: time.Date, items: Items }
+
 pub data Invoice is Json {
   number: Text,
   customer: Text,
@@ -24,4 +31,5 @@ pub data Invoice is Json {
   currency: Text,
   lines: Lines,
   discounts: List<Discount> = [],
+  credit_notes: List<CreditNote> = [],
 }

@@ -1,11 +1,12 @@
 // penny FILE...
 //
-// Reads invoices from JSON files, and prints them corrected.
+// Reads invoices from JSON files, and prints them and their credit notes corrected.
 import cli
 import io
 import json
 import system
 import ./bill { Bill }
+import ./credits
 import ./discounts
 import ./invoice { Invoice }
 import ./legacy
@@ -24,7 +25,14 @@ data Refusal { message: Text }
 fn corrected(source: [u8]) -> Text {
   invoice = json.decode_strict<Invoice>(source)
   bill = Bill(invoice, legacy.tax_rates(invoice))
-  report.invoice_text(invoice, bill)
+  notes = credits.issue(bill, invoice.credit_notes)
+
+  var sections: List<Text> = [report.invoice_text(invoice, bill)]
+  for index, note in invoice.credit_notes {
+    sections.push(report.credit_note_text(invoice, bill, note, notes[index]))
+  }
+
+  sections.join("\n")
 }
 
 fn correct_file(file: cli.File) -> Text {
@@ -36,6 +44,11 @@ fn correct_file(file: cli.File) -> Text {
       bill.Problem(:too_much) => "the prices come to more than {written(max_amount)}"
       bill.Problem(:excludes_missing_line(name, line)) =>
         "the discount \"{name}\" excludes line {line}, which isn't on the invoice"
+      credits.Problem(:missing_line(note, line)) =>
+        "credit note {note} credits line {line}, which isn't on the invoice"
+      credits.Problem(:too_many(note, line, left)) =>
+        "credit note {note} credits more of line {line} than the {left} left"
+      credits.Problem(:repeated(note)) => "credit note {note} is listed twice"
       discounts.TooLarge(discount) =>
         "the discount \"{discount.name}\" is {written(discount.amount)}, "
           + "but its lines have only {written(discount.base)} left"

@@ -15,18 +15,21 @@ test "the example is printed in full" with scenarios {
 }
 
 // Each case changes one thing in the example.
-table Mistake      | from: Str        | to: Str         | message: Str {
-  part_of_a_cent   | "19.99"          | "19.995"        | `"lines[0].unit_price": must have at most 2 digits after the point`
-  negative_price   | "19.99"          | "-19.99"        | `"lines[0].unit_price": must be 0 to 1000000000000`
-  no_units         | `"quantity": 10` | `"quantity": 0` | `"lines[3].quantity": must be at least 1`
-  over_100_percent | "12.5"           | "100.5"         | `"discounts[0].off.percent": must be 0 to 100`
-  misspelled_field | "excludes"       | "exclude"       | `"discounts[0]": line 14: exclude isn't allowed here. Did you mean excludes?`
-  no_such_day      | "2026-03-02"     | "2026-02-30"    | `"date": must be a date, such as 2026-01-02`
-  unknown_country  | `"GB"`           | `"XX"`          | `invoice line 1: there are no tax rates for the country XX`
-  before_any_rate  | "2026-03-02"     | "1999-03-02"    | `invoice line 1: GB has no standard rate for 1999-03-02`
-  missing_line     | "[4]"            | "[5]"           | `the discount "Trade" excludes line 5, which isn't on the invoice`
-  large_discount   | "10.00"          | "95.48"         | `the discount "Voucher" is 95.48, but its lines have only 95.47 left`
-  too_much         | "19.99"          | "400000000000"  | `the prices come to more than 1,000,000,000,000.00`
+table Mistake        | from: Str                  | to: Str                    | message: Str {
+  part_of_a_cent     | "19.99"                    | "19.995"                   | `"lines[0].unit_price": must have at most 2 digits after the point`
+  negative_price     | "19.99"                    | "-19.99"                   | `"lines[0].unit_price": must be 0 to 1000000000000`
+  no_units           | `"quantity": 10`           | `"quantity": 0`            | `"lines[3].quantity": must be at least 1`
+  over_100_percent   | "12.5"                     | "100.5"                    | `"discounts[0].off.percent": must be 0 to 100`
+  misspelled_field   | "excludes"                 | "exclude"                  | `"discounts[0]": line 14: exclude isn't allowed here. Did you mean excludes?`
+  no_such_day        | "2026-03-02"               | "2026-02-30"               | `"date": must be a date, such as 2026-01-02`
+  unknown_country    | `"GB"`                     | `"XX"`                     | `invoice line 1: there are no tax rates for the country XX`
+  before_any_rate    | "2026-03-02"               | "1999-03-02"               | `invoice line 1: GB has no standard rate for 1999-03-02`
+  missing_line       | "[4]"                      | "[5]"                      | `the discount "Trade" excludes line 5, which isn't on the invoice`
+  large_discount     | "10.00"                    | "95.48"                    | `the discount "Voucher" is 95.48, but its lines have only 95.47 left`
+  too_much           | "19.99"                    | "400000000000"             | `the prices come to more than 1,000,000,000,000.00`
+  credit_for_nothing | `"line": 2`                | `"line": 9`                | `credit note CN-8 credits line 9, which isn't on the invoice`
+  credit_too_large   | `"line": 2, "quantity": 1` | `"line": 1, "quantity": 2` | `credit note CN-8 credits more of line 1 than the 1 left`
+  credit_repeated    | "CN-8"                     | "CN-7"                     | `credit note CN-7 is listed twice`
 }
 
 test "a mistake in an invoice is refused, with the reason" with scenarios {
@@ -54,7 +57,7 @@ test "a file has to be named" with scenarios {
 
 test "an invoice's text can't forge a line or control the terminal" {
   var source: Text = bookshop
-  for text in ["INV-1042", "Harbour Books", "GBP", "Desk lamp", "Trade", "Voucher"] {
+  for text in ["INV-1042", "Harbour Books", "GBP", "Desk lamp", "Trade", "Voucher", "CN-7"] {
     source = source.replace(text, `a\n\u001b[2J`)
   }
 

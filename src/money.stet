@@ -28,6 +28,21 @@ pub fn fraction(amount: Amount, part: Int, whole: Int) -> Amount {
   amount.mul_div(part, whole, :half_up) else never
 }
 
+// Rounding keeps two fractions in order, and no further apart than `gap` cents if they weren't.
+pub proof fn rounding_keeps_order(
+  low: Money,
+  high: Money,
+  small: Int,
+  large: Int,
+  whole: Int,
+  gap: Int,
+) {
+  require whole > 0, is_rounded(low, small, whole), is_rounded(high, large, whole)
+  require 0 <= large - small <= gap * whole
+
+  claim 0 <= high.units - low.units <= gap
+}
+
 pub fn written(amount: Money) -> Text { amount.text().with_commas() }
 
 pub fn percent_text(percent: Percent) -> Text { "{percent.text().without_trailing_zeros()}%" }

@@ -3,7 +3,7 @@ import printf
 import unicode
 import ./bill { Bill }
 import ./document { Document, Figures }
-import ./invoice { Invoice }
+import ./invoice { CreditNote, Invoice }
 import ./money { Money, written }
 
 pub fn invoice_text(invoice: Invoice, bill: Bill) -> Text {
@@ -17,6 +17,21 @@ pub fn invoice_text(invoice: Invoice, bill: Bill) -> Text {
   if not invoice.discounts.is_empty() { sections.push(discounts_table(invoice, bill)) }
   sections.push(rates_table(bill, bill.document))
   sections.join("\n")
+}
+
+pub fn credit_note_text(
+  invoice: Invoice,
+  bill: Bill,
+  note: CreditNote,
+  document: Document,
+) -> Text {
+  details =
+    "{invoice.customer}, {note.date}, in {invoice.currency}, against invoice {invoice.number}"
+  [
+    heading("Credit note {note.number}", details),
+    rows_table(invoice, bill, document),
+    rates_table(bill, document),
+  ].join("\n")
 }
 
 fn heading(title: Str, details: Str) -> Text {

@@ -1,7 +1,7 @@
 // Builds invoices for the other modules' tests.
 import time
 import ./discounts { Discount, Off }
-import ./invoice { Invoice, Line, Quantity }
+import ./invoice { CreditNote, Invoice, Item, Line, Quantity }
 import ./money { Amount }
 
 pub fn line(
@@ -15,6 +15,15 @@ pub fn line(
 
 pub fn offer(off: Off, excludes: [Int] = []) -> Discount {
   Discount { name: "Offer", off, excludes: Set.of(excludes) }
+}
+
+// Each note is a list of line numbers and quantities.
+pub fn notes_of(notes: [List<(Int, Quantity)>]) -> List<CreditNote> {
+  List.filled_by(notes.size, index => CreditNote {
+    number: "CN-{index + 1}",
+    date: time.Date.of(2026, 4, 1) else panic("that's a date"),
+    items: notes[index].map(((number, quantity)) => Item { line: number, quantity }),
+  })
 }
 
 // In Great Britain on this date, "standard" is 20%, "reduced" is 5% and "zero" is 0%.

@@ -1,0 +1,224 @@
+// Prices credit notes. A credit is what all of a line's returned units come to, less what has been
+// credited for the line already, so rounding never builds up from one note to the next.
+import ./bill { Bill, Charge, more_units_cost_more }
+import ./document { Column, Document, Figures, Row, cents }
+import ./invoice { CreditNote, Item }
+
+pub type Problem =
+  | missing_line(note: Text, line: Int)
+  | too_many(note: Text, line: Int, left: Int)
+  | repeated(note: Text)
+
+spec fn units_on(items: [Item], line: Int) -> Int {
+  claim result >= 0
+
+  items.sum(item => if item.line == line { item.quantity } else { 0 })
+}
+
+spec fn credit_on(rows: [Row], line: Int, column: Column) -> Int {
+  rows.sum(row => if row.line == line { cents(row.figures, column) } else { 0 })
+}
+
+// How many units of a line the notes ask to credit.
+spec fn units_returned(notes: [CreditNote], line: Int) -> Int {
+  claim result >= 0
+
+  notes.sum(note => units_on(note.items, line))
+}
+
+// How many cents the priced notes give back for a line, in one column.
+spec fn credited(documents: [Document], line: Int, column: Column) -> Int {
+  documents.sum(each => credit_on(each.rows, line, column))
+}
+
+spec fn never_charges(document: Document) -> Bool {
+  every row in document.rows {
+    row.figures.discount >= 0 and row.figures.net >= 0 and row.figures.tax >= 0
+  }
+}
+
+spec fn has_distinct_numbers(notes: [CreditNote]) -> Bool {
+  every later in 0..notes.size, earlier in 0..later { notes[earlier].number != notes[later].number }
+}
+
+// Prices an invoice's credit notes, in the order that they were issued.
+pub fn issue(bill: Bill, notes: [CreditNote]) -> List<Document> {
+  // However the units are split among notes, what was sold can be credited.
+  claim if has_distinct_numbers(notes)
+      and (every note in notes, item in note.items { 1 <= item.line <= bill.charges.size })
+      and (every row in bill.document.rows { units_returned(notes, row.line) <= row.quantity }) {
+    succeeds
+  }
+
+  claim if succeeds { result.size == notes.size }
+
+  // Once all of a line's units are back, so is exactly what it was charged, in every column.
+  claim if succeeds {
+    every row in bill.document.rows, column: Column {
+      if units_returned(notes, row.line) == row.quantity {
+        credited(result, row.line, column) == cents(row.figures, column)
+      }
+    }
+  }
+
+  // Once every line is back, the notes' totals add up to the invoice's.
+  claim if succeeds {
+    if every row in bill.document.rows { units_returned(notes, row.line) == row.quantity } {
+      every column: Column {
+        result.sum(each => cents(each.totals, column)) == cents(bill.document.totals, column)
+      }
+    }
+  }
+
+  // Nobody gets back more than they were charged, or is charged by a credit note.
+  claim if succeeds {
+    every row in bill.document.rows, column: Column {
+      units_returned(notes, row.line) <= row.quantity
+        and credited(result, row.line, column) <= cents(row.figures, column)
+    }
+  }
+
+  claim if succeeds {
+    every each in result { never_charges(each) }
+  }
+
+  check_numbers(notes)
+  var returned = List.filled_by(bill.charges.size, index => {
+    Row { line: index + 1, quantity: 0, figures: Figures {} }
+  })
+
+  var documents = List<Document>()
+  for at, note in notes {
+    invariant documents.size == at and is_tally(returned, bill.charges)
+    invariant every each in documents { never_charges(each) }
+    invariant every index, row in returned {
+      row.quantity == units_returned(notes[..at], index + 1)
+    }
+
+    invariant every index in 0..returned.size, column: Column {
+      cents(returned[index].figures, column) == credited(documents, index + 1, column)
+    }
+
+    invariant every column: Column {
+      column_sum(returned, column) == documents.sum(each => cents(each.totals, column))
+    }
+
+    prove every index in 0..returned.size {
+      units_returned(notes[..at], index + 1) + units_on(note.items, index + 1)
+        <= units_returned(notes, index + 1)
+    }
+
+    documents.push(price(note, bill.charges, edit returned))
+  }
+
+  prove every index in 0..returned.size, column: Column {
+    cents(returned[index].figures, column) <= cents(bill.document.rows[index].figures, column)
+  } by {
+    more_units_cost_more(
+      bill.charges[index],
+      returned[index].quantity,
+      bill.charges[index].quantity,
+    )
+  }
+
+  prove if every row in bill.document.rows { units_returned(notes, row.line) == row.quantity } {
+    returned == bill.document.rows
+  }
+
+  prove every column: Column {
+    cents(bill.document.totals, column) == column_sum(bill.document.rows, column)
+  } by {
+    cases column
+  }
+
+  documents
+}
+
+// A note that was pasted twice would otherwise be paid twice.
+fn check_numbers(notes: [CreditNote]) {
+  claim succeeds == has_distinct_numbers(notes)
+
+  var seen = Set<Text>()
+  for at, note in notes {
+    invariant has_distinct_numbers(notes[..at])
+    invariant every number: Text {
+      seen.has(number) == notes[..at].any(each => each.number == number)
+    }
+
+    if seen.has(note.number) { fail Problem.repeated(note.number) }
+    seen.add(note.number)
+  }
+}
+
+// Says that each row has the figures for as many units of its line as have been returned.
+spec fn is_tally(returned: [Row], charges: [Charge]) -> Bool {
+  returned.size == charges.size and every index, row in returned {
+    row.line == index + 1
+      and row.earlier == 0
+      and 0 <= row.quantity <= charges[index].quantity
+      and row.figures == charges[index].for_units(row.quantity)
+  }
+}
+
+spec fn column_sum(rows: [Row], column: Column) -> Int {
+  rows.sum(row => cents(row.figures, column))
+}
+
+// Says that a tally has grown by just these items, which were priced as `document`.
+spec fn has_grown(before: [Row], after: [Row], items: [Item], document: Document) -> Bool {
+  after.size == before.size
+    and (every index, row in after {
+      row.quantity == before[index].quantity + units_on(items, index + 1)
+    })
+    and (every index in 0..after.size, column: Column {
+      cents(after[index].figures, column)
+        == cents(before[index].figures, column) + credit_on(document.rows, index + 1, column)
+    })
+    and every column: Column {
+      column_sum(after, column) == column_sum(before, column) + cents(document.totals, column)
+    }
+}
+
+// `returned` has a row for each of the invoice's lines, with all that has been credited for it.
+fn price(note: CreditNote, charges: [Charge], edit returned: List<Row>) -> Document {
+  proved require is_tally(returned, charges)
+
+  claim if (every item in note.items { 1 <= item.line <= charges.size })
+      and (every index, row in old returned {
+        row.quantity + units_on(note.items, index + 1) <= charges[index].quantity
+      }) {
+    succeeds
+  }
+
+  claim if succeeds { is_tally(returned, charges) and never_charges(result) }
+  claim if succeeds { has_grown(old returned, returned, note.items, result) }
+
+  var document = Document()
+  for at, item in note.items {
+    invariant is_tally(returned, charges)
+    invariant never_charges(document)
+    invariant has_grown(old returned, returned, note.items[..at], document)
+
+    if not (1 <= item.line <= charges.size) { fail Problem.missing_line(note.number, item.line) }
+    charge = charges[item.line - 1]
+    before = returned[item.line - 1]
+    prove units_on(note.items[..at], item.line) + item.quantity <= units_on(note.items, item.line)
+    left = charge.quantity - before.quantity
+    if item.quantity > left { fail Problem.too_many(note.number, item.line, left) }
+
+    units = before.quantity + item.quantity
+    after = Row { line: item.line, quantity: units, figures: charge.for_units(units) }
+    proof more_units_cost_more(charge, before.quantity, units)
+    figures = after.figures.minus(before.figures)
+    document.add(Row {
+      line: item.line,
+      quantity: item.quantity,
+      earlier: before.quantity,
+      figures,
+    })
+
+    returned[item.line - 1] = after
+  }
+
+  document
+}
