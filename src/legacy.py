@@ -1,7 +1,55 @@
 """The Python side of legacy.stet, which only converts values for the older module and back."""
 
+from decimal import Decimal
+
 import billing
-from stet import UnknownRate
+from stet import Figures, Off, OldSpread, Priced, UnknownRate
+
+# Cents have to fit in 64 bits, with room to add and subtract them.
+MAX_FIGURES = 1e16
+
+
+def to_floats(amounts):
+    return [float(amount) for amount in amounts]
+
+
+def to_discount(discount):
+    match discount.off:
+        case Off.percent(percent):
+            return {"percent": float(percent), "excludes": discount.excludes}
+        case Off.amount(amount):
+            return {"amount": float(amount), "excludes": discount.excludes}
+
+
+def to_invoice(invoice):
+    return {
+        "country": invoice.country,
+        "date": invoice.date,
+        "lines": [
+            {
+                "category": line.category,
+                "quantity": line.quantity,
+                "unit_price": float(line.unit_price),
+                "includes_tax": line.includes_tax,
+            }
+            for line in invoice.lines
+        ],
+        "discounts": [to_discount(discount) for discount in invoice.discounts],
+        "credit_notes": [[(item.line, item.quantity) for item in note.items] for note in invoice.credit_notes],
+    }
+
+
+def to_money(figures):
+    """Takes the figures as the older module would print them."""
+    if not sum(map(abs, figures)) <= MAX_FIGURES:
+        raise OverflowError("its figures are too large to compare")
+    return [Decimal(f"{figure:.2f}") for figure in figures]
+
+
+def to_priced(rows):
+    money = to_money([figure for row in rows for figure in row])
+    *lines, totals = [Figures(*money[at : at + 4]) for at in range(0, len(money), 4)]
+    return Priced(lines, totals)
 
 
 def tax_rate(country, category, date):
@@ -9,3 +57,26 @@ def tax_rate(country, category, date):
         return billing.tax_rate(country, category, date)
     except LookupError as error:
         raise UnknownRate(str(error))
+
+
+def price(invoice):
+    return [to_priced(rows) for rows in billing.price(to_invoice(invoice))]
+
+
+def price_after(invoice, given, left):
+    old = to_invoice(invoice)
+    remaining = old["discounts"][len(given) :]
+    amounts, discount = billing.apply_discounts(remaining, to_floats(left), billing.add_up(to_floats(given)))
+    return [to_priced(rows) for rows in billing.documents(old, amounts, discount)]
+
+
+def price_credits(invoice, amounts):
+    old = to_invoice(invoice)
+    notes = zip(old["credit_notes"], amounts, strict=True)
+    return [to_priced(billing.figures(old, items, to_floats(parts))) for items, parts in notes]
+
+
+def spread(discount, before):
+    off, shares = billing.spread(to_discount(discount), to_floats(before))
+    amount, *shares = to_money([off, *shares])
+    return OldSpread(amount, shares)

@@ -1,14 +1,35 @@
 // The way in to the older Python module, legacy/billing.py. legacy.py answers the port.
+import glue
 import time
+import ./discounts { Discount }
+import ./document { Figures }
 import ./invoice { Invoice }
-import ./money { Percent }
+import ./money { Amount, Money, Percent }
 import ./tax { Rate }
 
 pub data UnknownRate { message: Text }
 
+// The figures on an invoice or a credit note. Unlike a Document's, they needn't add up.
+pub data Priced { rows: List<Figures>, totals: Figures }
+
+pub data OldSpread { amount: Money, shares: List<Money> }
+
 pub port Legacy {
   // Returns the rate as a fraction, or none for a line that's exempt.
   tax_rate(country: Str, category: Str, date: time.Date) readonly -> F64? fails UnknownRate
+
+  // Returns the old figures: the invoice's, and then each credit note's.
+  price(invoice: Invoice) readonly -> List<Priced> fails glue.LibraryError
+
+  // The same, taking over after the first few discounts, which gave `given` and left `left`.
+  price_after(invoice: Invoice, given: [Amount], left: [Amount]) readonly -> List<Priced>
+    fails glue.LibraryError
+
+  // Returns each credit note's figures, taking over once its items' amounts are known.
+  price_credits(invoice: Invoice, amounts: [List<Money>]) readonly -> List<Priced>
+    fails glue.LibraryError
+
+  spread(discount: Discount, before: [Amount]) readonly -> OldSpread fails glue.LibraryError
 }
 
 pub data NoRate { line: Int, reason: Text }

@@ -1,4 +1,4 @@
-import ./samples { invoice_of, line }
+import ./samples { invoice_of, line, notes_of, offer }
 
 test "rates come from the older module, exactly" {
   lines = ["standard", "reduced", "exempt"].map(category => line(1, category: category))
@@ -16,4 +16,49 @@ test "a category that the older module doesn't know is refused" {
 test "a rate that can't be used exactly is refused" {
   Legacy.tax_rate.answer_next(each(0.1234567, -0.2, 1.5, 1e300, F64.infinity()))
   expect tax_rates(invoice_of([line(1)])) fails NoRate { line: 1, .. }
+}
+
+// Three lines of 10.00 share 10.00, and the first of them is then credited.
+fn thirds() -> Invoice {
+  invoice = invoice_of([line(10), line(10), line(10)], [offer(:amount(10))])
+  Invoice { ..invoice, credit_notes: notes_of([[(1, 1)]]) }
+}
+
+const old_third = Figures { discount: 3.33, net: 6.67, tax: 1.33, total: 8 }
+const first_third = Figures { discount: 3.34, net: 6.66, tax: 1.33, total: 7.99 }
+
+test "the old figures arrive as they are, though they don't add up" {
+  expect Legacy.spread(offer(:amount(10)), [10, 10, 10])
+    == OldSpread { amount: 10, shares: [3.33, 3.33, 3.33] }
+  expect Legacy.price(thirds()) == [
+    Priced {
+      rows: [old_third, old_third, old_third],
+      totals: Figures { discount: 10, net: 20, tax: 4, total: 24 },
+    },
+    Priced { rows: [old_third], totals: old_third },
+  ]
+}
+
+test "the older routine can take over at any point" {
+  expect Legacy.price_after(thirds(), [], [10, 10, 10]) == Legacy.price(thirds())
+  expect Legacy.price_after(thirds(), [10], [6.66, 6.67, 6.67])[0].rows
+    == [first_third, old_third, old_third]
+  expect Legacy.price_credits(thirds(), [[6.66]])
+    == [Priced { rows: [first_third], totals: first_third }]
+}
+
+// Once a lost penny takes an old line below zero, each discount here multiplies the error.
+test "old figures that run away are a failure and not a crash" {
+  prices: List<Amount> = [
+    0.01, 0.01, 0.01, 0.02, 0.03, 0.07, 0.43, 18.07, 32_634.43, 106_500_569_508.07,
+  ]
+  sizes: List<Amount> = [0.01, 0.02] + prices[3..]
+  numbers = List.filled_by(prices.size, index => index + 1)
+  offers = List.filled_by(sizes.size, index => {
+    offer(:amount(sizes[index]), numbers.filter(number => not (1 <= number - index <= 2)))
+  })
+
+  expect Legacy.price(
+    invoice_of(prices.map(price => line(price)), offers)
+  ) fails glue.LibraryError { message: "OverflowError: its figures are too large to compare" }
 }
