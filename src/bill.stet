@@ -28,6 +28,11 @@ pub fn Charge.for_units(self, units: Int) -> Figures {
   Figures { discount: @unit_price * units - amount, net, tax, total: net + tax }
 }
 
+// Returns the figure that's the line's price after discounts, and that its tax is worked out from.
+pub fn Charge.amount_in(self, figures: Figures) -> Money {
+  if @includes_tax { figures.total } else { figures.net }
+}
+
 pub proof fn more_units_cost_more(charge: Charge, fewer: Int, more: Int) {
   require 0 <= fewer <= more <= charge.quantity
 

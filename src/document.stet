@@ -33,6 +33,12 @@ pub fn Figures.minus(self, other: Figures) -> Figures {
   }
 }
 
+pub fn add_up(rows: [Figures]) -> Figures {
+  var sum = Figures {}
+  for figures in rows { sum = sum.plus(figures) }
+  sum
+}
+
 // Some units of one of the invoice's lines. `line` is its number, which starts at 1.
 // `earlier` is how many of its units were credited before this row.
 pub data Row { line: Int, quantity: Int, earlier: Int = 0, figures: Figures }

@@ -1,0 +1,79 @@
+// Accounts for the difference between a document's old figures and its corrected ones.
+import ./document { Column, Document, Figures, add_up, cents }
+import ./legacy { Priced }
+
+// The steps of pricing, in the order that they're handed from the older routine to the new one.
+pub type Step =
+  | discount(Int)  // by its index in the invoice
+  | part_returned  // how much of a line a credit note is for
+  | adding_up
+  | tax
+
+// The figures once `step` and all before it are done the new way, and the rest the old way.
+pub data Stage { step: Step, priced: Priced }
+
+pub data Move { step: Step, change: Figures }
+
+// How one row's figures, or the totals, got from `start` to `end`.
+pub type Trail {
+  pub readonly start: Figures,
+  pub readonly moves: List<Move>,
+  pub readonly end: Figures,
+}
+  // The moves account for every penny, and only steps that moved one are listed.
+  claim every column: Column {
+    cents(@start, column) + @moves.sum(move => cents(move.change, column)) == cents(@end, column)
+  }
+  claim every move in @moves { move.change != Figures {} }
+
+fn Trail.new(start: Figures) -> Trail { Trail { start, moves: [], end: start } }
+
+fn Trail.move_to(edit self, step: Step, figures: Figures) {
+  claim @start == old @start and @end == figures
+
+  if figures == @end { return }
+  @moves.push(Move { step, change: figures.minus(@end) })
+  @end = figures
+}
+
+pub data Account { rows: List<Trail>, totals: Trail }
+
+fn Account.move_to(edit self, step: Step, priced: Priced) {
+  require priced.rows.size == @rows.size
+
+  claim @rows.size == old @rows.size
+  claim @totals.start == old @totals.start and @totals.end == priced.totals
+  claim every index, trail in @rows {
+    trail.start == (old @rows)[index].start and trail.end == priced.rows[index]
+  }
+
+  for index, figures in priced.rows { @rows[index].move_to(step, figures) }
+  @totals.move_to(step, priced.totals)
+}
+
+// Gives each step the pennies by which its stage differs from the one before. `stages` are those
+// that need the older routine. After them, the totals and then the tax are done the new way.
+pub fn Account.new(original: Priced, stages: [Stage], document: Document) -> Account {
+  require original.rows.size == document.rows.size
+
+  // It leads from the old figures to the corrected ones.
+  claim result.rows.size == document.rows.size
+  claim result.totals.start == original.totals and result.totals.end == document.totals
+  claim every index, trail in result.rows {
+    trail.start == original.rows[index] and trail.end == document.rows[index].figures
+  }
+
+  var account = Account {
+    rows: original.rows.map(row => Trail(row)),
+    totals: Trail(original.totals),
+  }
+
+  for stage in stages { account.move_to(stage.step, stage.priced) }
+
+  // This comes before tax, so that a penny that tax moves on a line is also tax's in the totals.
+  account.totals.move_to(:adding_up, add_up(account.rows.map(trail => trail.end)))
+
+  rows = document.rows.map(row => row.figures)
+  account.move_to(:tax, Priced { rows, totals: document.totals })
+  account
+}

@@ -1,0 +1,49 @@
+// Finds which step causes each difference from the older routine. It has that routine price the
+// invoice again and again, with one more step done the new way each time. What changes between two
+// runs is that step's doing, even if it shows up later, as when a penny of discount moves the tax.
+import ./account { Account, Stage }
+import ./bill { Bill }
+import ./discounts { left_after }
+import ./document { Document }
+import ./invoice { Invoice }
+import ./legacy { Legacy, OldSpread }
+
+pub data Comparison {
+  // How the older routine would spread each discount, if all before it were done the new way.
+  old_spreads: List<OldSpread>,
+  invoice: Account,
+  credit_notes: List<Account>,
+}
+
+// `notes` are the invoice's credit notes, corrected.
+pub fn compare(invoice: Invoice, bill: Bill, notes: [Document]) -> Comparison {
+  // Both lists have the invoice first, and then its credit notes.
+  originals = Legacy.price(invoice)
+  var stages = List.filled(1 + notes.size, List<Stage>())
+
+  var old_spreads = List<OldSpread>()
+  for index, discount in invoice.discounts {
+    old_spreads.push(Legacy.spread(discount, left_after(bill.spreads[..index], bill.listed)))
+    given = bill.spreads[..index + 1].map(spread => spread.amount)
+    for at, priced in Legacy.price_after(invoice, given, bill.spreads[index].left) {
+      stages[at].push(Stage { step: :discount(index), priced })
+    }
+  }
+
+  amounts = notes.map(note => {
+    note.rows.map(row => bill.charges[row.line - 1].amount_in(row.figures))
+  })
+
+  for at, priced in Legacy.price_credits(invoice, amounts) {
+    stages[at + 1].push(Stage { step: :part_returned, priced })
+  }
+
+  Comparison {
+    old_spreads,
+    invoice: Account(originals[0], stages[0], bill.document),
+    credit_notes: List.filled_by(
+      notes.size,
+      at => Account(originals[at + 1], stages[at + 1], notes[at]),
+    ),
+  }
+}
