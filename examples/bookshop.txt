@@ -18,6 +18,15 @@ Rate      Net   Tax
 0%      19.20  0.00
 exempt   7.79  0.00
 
+Where the pennies went  Discount    Net   Tax  Total  Why
+Line 3, old                 5.31  19.19  0.00  19.19
+  Discount 2, Voucher      -0.01  +0.01        +0.01  its share of 10.00 is 2.2457...: 2.24 with no spare cent, not 2.25
+Line 3, corrected           5.30  19.20  0.00  19.20
+
+The old lines' discounts came to 22.41, not 22.40.
+The old lines' net amounts came to 84.91, not 84.92.
+The old lines' totals came to 94.85, not 94.86.
+
 === Credit note CN-7 ===
 Harbour Books, 2026-03-09, in GBP, against invoice INV-1042
 
@@ -27,6 +36,8 @@ Line  Item       Qty  Price  Rate  Discount    Net   Tax  Total
 
 Rate    Net   Tax
 20%   15.66  3.13
+
+Every figure is the same as the old one.
 
 === Credit note CN-8 ===
 Harbour Books, 2026-03-20, in GBP, against invoice INV-1042
@@ -39,3 +50,16 @@ Line  Item       Qty  Price      Rate  Discount    Net   Tax  Total
 Rate    Net   Tax
 20%   15.65  3.13
 5%     5.49  0.27
+
+Where the pennies went  Discount    Net    Tax  Total  Why
+Line 1, old                 4.33  15.66   3.13  18.79
+  Part returned            +0.01  -0.01         -0.01  2/3 of 46.97 is 31.3133...: 31.31, less 15.66 credited before
+Line 1, corrected           4.34  15.65   3.13  18.78
+Line 2, old                 1.60   5.48   0.27   5.75
+  Part returned            -0.01  +0.01         +0.01  1/2 of 11.51 is 5.755: 5.76
+Line 2, corrected           1.59   5.49   0.27   5.76
+Totals, old                 5.93  21.14   3.41  24.54
+  Part returned                          -0.01         follows from the lines
+Totals, corrected           5.93  21.14   3.40  24.54
+
+The old lines' taxes came to 3.40, not 3.41.

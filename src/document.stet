@@ -33,6 +33,9 @@ pub fn Figures.minus(self, other: Figures) -> Figures {
   }
 }
 
+// The figures in the order that they're printed.
+pub fn Figures.list(self) -> List<Money> { [@discount, @net, @tax, @total] }
+
 pub fn add_up(rows: [Figures]) -> Figures {
   var sum = Figures {}
   for figures in rows { sum = sum.plus(figures) }

@@ -1,20 +1,27 @@
-// penny FILE...
+// penny [--documents-only] FILE...
 //
-// Reads invoices from JSON files, and prints them and their credit notes corrected.
+// Reads invoices from JSON files, and prints them and their credit notes corrected, each
+// with an account of how it differs from the older routine's figures.
 import cli
+import glue
 import io
 import json
 import system
 import ./bill { Bill }
+import ./comparison
 import ./credits
 import ./discounts
+import ./explanation { Explainer }
 import ./invoice { Invoice }
 import ./legacy
 import ./money { max_amount, written }
 import ./report
 
 // Corrects invoices, and traces each penny of difference from the older routine.
-data Options { files: Files }
+data Options {
+  files: Files,
+  documents_only: Bool,  // leave out the account of the differences
+}
 
 type Files = List<cli.File> where it.size > 0
 
@@ -22,25 +29,35 @@ Options is cli.Cli { files as "FILE" }
 
 data Refusal { message: Text }
 
-fn corrected(source: [u8]) -> Text {
+fn corrected(source: [u8], documents_only: Bool) -> Text {
   invoice = json.decode_strict<Invoice>(source)
   bill = Bill(invoice, legacy.tax_rates(invoice))
   notes = credits.issue(bill, invoice.credit_notes)
 
-  var sections: List<Text> = [report.invoice_text(invoice, bill)]
+  var texts: List<Text> = [report.invoice_text(invoice, bill)]
   for index, note in invoice.credit_notes {
-    sections.push(report.credit_note_text(invoice, bill, note, notes[index]))
+    texts.push(report.credit_note_text(invoice, bill, note, notes[index]))
   }
 
-  sections.join("\n")
+  if not documents_only {
+    compared = comparison.compare(invoice, bill, notes)
+    explainer = Explainer { invoice, bill, old_spreads: compared.old_spreads }
+    texts[0].add("\n{explainer.text(bill.document, compared.invoice)}")
+    for index, note in notes {
+      texts[index + 1].add("\n{explainer.text(note, compared.credit_notes[index])}")
+    }
+  }
+
+  texts.join("\n")
 }
 
-fn correct_file(file: cli.File) -> Text {
-  corrected(io.read(file.path())) catch e {
+fn correct_file(file: cli.File, documents_only: Bool) -> Text {
+  corrected(io.read(file.path()), documents_only) catch e {
     message: Text = match e {
       io.Error(error) => "{error.reason}"
       json.Error(error) => "{error}"
       legacy.NoRate(missing) => "invoice line {missing.line}: {missing.reason}"
+      glue.LibraryError(error) => "the older routine failed: {error}"
       bill.Problem(:too_much) => "the prices come to more than {written(max_amount)}"
       bill.Problem(:excludes_missing_line(name, line)) =>
         "the discount \"{name}\" excludes line {line}, which isn't on the invoice"
@@ -62,7 +79,7 @@ fn main() -> u8 {
   options = cli.read<Options>("penny") catch e { return cli.report(e) }
   var exit_code: u8 = 0, separator = ""
   for file in options.files {
-    text = correct_file(file) catch refusal {
+    text = correct_file(file, options.documents_only) catch refusal {
       exit_code = io.report(1, "penny: {file}: {system.unquoted_line(refusal.message)}")
       continue
     }

@@ -61,6 +61,14 @@ test "an invoice's text can't forge a line or control the terminal" {
     source = source.replace(text, `a\n\u001b[2J`)
   }
 
-  printed = corrected(source.bytes)
+  printed = corrected(source.bytes, documents_only: false)
   expect not printed.has(27) and printed.lines().size == bookshop_output.lines().size
+}
+
+test "the documents can be printed without the older routine's figures" with scenarios {
+  with_tool(() => {
+    printed = run_command("--documents-only bookshop.json").stdout
+    expect printed.count("===\n") == 3 and not printed.contains("old")
+    expect printed.lines().all(each => bookshop_output.lines().has(each))
+  })
 }

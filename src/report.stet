@@ -70,7 +70,7 @@ fn rows_table(invoice: Invoice, bill: Bill, document: Document) -> Text {
 }
 
 pub fn figure_cells(figures: Figures) -> List<Text> {
-  [figures.discount, figures.net, figures.tax, figures.total].map(figure => written(figure))
+  figures.list().map(figure => written(figure))
 }
 
 fn discounts_table(invoice: Invoice, bill: Bill) -> Text {

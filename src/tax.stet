@@ -28,8 +28,12 @@ pub fn tax_on(amount: Amount, rate: Rate, includes_tax: Bool) -> Amount {
   claim result <= amount
 
   :percent(percent) = rate else return 0
-  whole = if includes_tax { hundred_percent + percent.units } else { hundred_percent }
-  fraction(amount, percent.units, whole)
+  fraction(amount, percent.units, divisor(percent, includes_tax))
+}
+
+// What an amount stands for, in a Percent's units. With 20% included, that's 120%.
+pub fn divisor(percent: Percent, includes_tax: Bool) -> Int {
+  if includes_tax { hundred_percent + percent.units } else { hundred_percent }
 }
 
 // A cent more never lowers the tax, or raises it by more than a cent.

@@ -1,0 +1,160 @@
+// Lays out the account of a document's differences, with the working behind each step.
+import unicode
+import ./account { Account, Step, Trail }
+import ./bill { Bill, Charge }
+import ./discounts { left_after }
+import ./document { Document, Figures, Row, add_up }
+import ./invoice { Invoice }
+import ./legacy { OldSpread }
+import ./money { Amount, Money, fraction, hundred_percent, percent_text, written }
+import ./report { figure_cells }
+import ./tax { tax_on }
+
+// What the reasons for an invoice's differences, and its credit notes', are drawn from.
+pub data Explainer { invoice: read Invoice, bill: read Bill, old_spreads: [OldSpread] }
+
+pub fn Explainer.text(self, document: Document, account: Account) -> Text {
+  var cells = List<List<Text>>()
+  for index, trail in account.rows {
+    row = document.rows[index]
+    cells.append(@trail_cells("Line {row.line}", trail, step => @row_reason(row, step)))
+  }
+
+  cells.append(@trail_cells("Totals", account.totals, step => @totals_reason(step)))
+  if cells.is_empty() { return "Every figure is the same as the old one.\n" }
+
+  cells.insert(0, ["Where the pennies went", "Discount", "Net", "Tax", "Total", "Why"])
+  unicode.format_table(cells, [:left, :right, :right, :right, :right, :left]) + old_gaps(account)
+}
+
+fn Explainer.trail_cells(
+  self,
+  name: Str,
+  trail: Trail,
+  reason: fn(Step) -> Text,
+) -> List<List<Text>> {
+  if trail.moves.is_empty() { return [] }
+
+  var cells: List<List<Text>> = [labeled("{name}, old", figure_cells(trail.start))]
+  for move in trail.moves {
+    changes = move.change.list().map(change => signed(change))
+    cells.push(labeled("  {@step_name(move.step)}", changes + [reason(move.step)]))
+  }
+
+  cells.push(labeled("{name}, corrected", figure_cells(trail.end)))
+  cells
+}
+
+fn labeled(label: Str, cells: [Text]) -> List<Text> { [Text(label)] + cells }
+
+fn signed(change: Money) -> Text {
+  if change == 0 { "" } else if change > 0 { "+{written(change)}" } else { written(change) }
+}
+
+// Says where the old lines didn't add up to the old totals.
+fn old_gaps(account: Account) -> Text {
+  sums = add_up(account.rows.map(trail => trail.start)).list()
+  totals = account.totals.start.list()
+  var text = ""
+  for index, name in ["discounts", "net amounts", "taxes", "totals"] {
+    if sums[index] == totals[index] { continue }
+    text.add(
+      "The old lines' {name} came to {written(sums[index])}, not {written(totals[index])}.\n"
+    )
+  }
+
+  if text.is_empty() { text } else { "\n{text}" }
+}
+
+fn Explainer.step_name(self, step: Step) -> Text {
+  match step {
+    :discount(index) => "Discount {index + 1}, {@invoice.discounts[index].name}"
+    :part_returned => "Part returned"
+    :adding_up => "Adding up"
+    :tax => "Tax"
+  }
+}
+
+fn Explainer.row_reason(self, row: Row, step: Step) -> Text {
+  charge = @bill.charges[row.line - 1]
+  match step {
+    :discount(index) => @share_reason(index, row.line)
+    :part_returned => part_reason(charge, row)
+    :tax => tax_reason(charge, row)
+    :adding_up => panic("adding up only moves the totals")
+  }
+}
+
+fn Explainer.totals_reason(self, step: Step) -> Text {
+  if step is :adding_up { return "the totals are the sum of the rounded lines" }
+  if step is :discount(index) and @invoice.discounts[index].off is :percent(percent) {
+    spread = @bill.spreads[index]
+    old_amount = @old_spreads[index].amount
+    if spread.amount != old_amount {
+      return "{percent_text(percent)} of {written(spread.base)} is "
+        + "{exactly(spread.base, percent.units, hundred_percent)}: "
+        + "{written(spread.amount)} off, not {written(old_amount)}"
+    }
+  }
+
+  "follows from the lines"
+}
+
+fn Explainer.share_reason(self, index: Int, line: Int) -> Text {
+  spread = @bill.spreads[index]
+  share = spread.shares[line - 1]
+  old_share = @old_spreads[index].shares[line - 1]
+  if share == old_share {
+    return "other lines' shares changed, which shifts a later discount"
+  }
+
+  before = left_after(@bill.spreads[..index], @bill.listed)[line - 1]
+  exact = exactly(spread.amount, before.units, spread.base.units)
+  rounded_down = spread.amount.mul_div(before.units, spread.base.units, :floor)
+  spare = if share == rounded_down { "no spare cent" } else { "a spare cent" }
+  "its share of {written(spread.amount)} is {exact}: "
+    + "{written(share)} with {spare}, not {written(old_share)}"
+}
+
+fn part_reason(charge: Charge, row: Row) -> Text {
+  units = row.earlier + row.quantity
+  "{units}/{charge.quantity} of {written(charge.amount)} is "
+    + rounding(charge.amount, units, charge.quantity)
+    + less_earlier(row, fraction(charge.amount, row.earlier, charge.quantity))
+}
+
+fn tax_reason(charge: Charge, row: Row) -> Text {
+  :percent(percent) = charge.rate else panic("neither routine taxes an exempt line")
+  amount = fraction(charge.amount, row.earlier + row.quantity, charge.quantity)
+  relation = if charge.includes_tax { "included in" } else { "of" }
+  "{percent_text(percent)} {relation} {written(amount)} is "
+    + rounding(amount, percent.units, tax.divisor(percent, charge.includes_tax))
+    + less_earlier(row, charge.for_units(row.earlier).tax)
+}
+
+fn less_earlier(row: Row, credited: Money) -> Text {
+  if row.earlier == 0 { "" } else { ", less {written(credited)} credited before" }
+}
+
+// Writes a fraction of an amount, and what it's rounded to if it isn't whole cents.
+fn rounding(amount: Amount, part: Int, whole: Int) -> Text {
+  exact = exactly(amount, part, whole)
+  rounded = written(fraction(amount, part, whole))
+  if exact == rounded { exact } else { "{exact}: {rounded}" }
+}
+
+type Fine = Decimal(4)
+
+// Writes a fraction of an amount to four places at most, with dots if there are more.
+fn exactly(amount: Amount, part: Int, whole: Int) -> Text {
+  require 0 <= part <= whole and whole > 0
+
+  fine = Fine.units(amount.units * 100)
+  low = fine.mul_div(part, whole, :floor) else never
+  text = low.text().with_commas()
+  if fine.mul_div(part, whole, :ceiling) != low { return "{text}..." }
+  text.trim_suffix("0").trim_suffix("0")
+}
+
+expect exactly(10, 1, 3) == "3.3333..." and exactly(0.25, 1, 2) == "0.125"
+expect rounding(2000, 1, 2) == "1,000.00" and rounding(0.25, 1, 2) == "0.125: 0.13"

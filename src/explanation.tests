@@ -1,0 +1,52 @@
+import ./comparison
+import ./credits
+import ./samples { invoice_of, line, notes_of, offer }
+
+// The account of the invoice's last document, with each run of spaces shortened to one.
+fn explained(invoice: Invoice) -> Text {
+  bill = Bill(invoice, legacy.tax_rates(invoice))
+  notes = credits.issue(bill, invoice.credit_notes)
+  compared = comparison.compare(invoice, bill, notes)
+  explainer = Explainer { invoice, bill, old_spreads: compared.old_spreads }
+  text = explainer.text(
+    notes.last() else bill.document,
+    compared.credit_notes.last() else compared.invoice,
+  )
+  text.lines().map(each => each.words().list().join(" ")).join("\n")
+}
+
+test "a spare cent" {
+  expect explained(invoice_of([line(10), line(10), line(10)], [offer(:amount(10))])).contains(
+    "Discount 1, Offer +0.01 -0.01 -0.01 its share of 10.00 is 3.3333...: 3.34 with a spare cent, not 3.33"
+  )
+}
+
+test "a percentage that a float rounded down" {
+  expect explained(invoice_of([line(1.25, category: "exempt")], [offer(:percent(10))]))
+    .contains("Discount 1, Offer +0.01 -0.01 -0.01 10% of 1.25 is 0.125: 0.13 off, not 0.12")
+}
+
+test "an excluded line isn't said to have had a share" {
+  lines = [line(0.33), line(0.33), line(0.34), line(1)]
+  expect explained(invoice_of(lines, [offer(:amount(0.01), [4]), offer(:amount(0.99))])).contains(
+    "Line 4, old 0.49 0.51 0.10 0.61\nDiscount 1, Offer +0.01 -0.01 -0.01 other lines' shares changed"
+  )
+}
+
+test "totals that were rounded on their own" {
+  expect explained(invoice_of([line(0.12), line(0.12), line(0.12)])) == """
+    Where the pennies went Discount Net Tax Total Why
+    Totals, old 0.00 0.36 0.07 0.43
+    Adding up -0.01 -0.01 the totals are the sum of the rounded lines
+    Totals, corrected 0.00 0.36 0.06 0.42
+
+    The old lines' taxes came to 0.06, not 0.07.
+    The old lines' totals came to 0.42, not 0.43.
+    """
+}
+
+test "tax that an earlier credit note rounded up" {
+  invoice = invoice_of([line(0.99, 3, includes_tax: true)])
+  expect explained(Invoice { ..invoice, credit_notes: notes_of([[(1, 2)], [(1, 1)]]) })
+    .contains("20% included in 2.97 is 0.495: 0.50, less 0.33 credited before")
+}
