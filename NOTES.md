@@ -4,12 +4,24 @@
 - **What if a fixed discount is more than its lines have left?** Giving only part of it would make the line discounts fall short of the invoice discount, so the invoice is refused.
 - **Is an "exempt" line the same as an "excluded" one?** They're taken to be different. An exempt line bears no tax and still shares in discounts. An excluded line is one that a discount leaves out.
 - **Is tax rounded on each line, or once for the invoice?** On each line, so that the lines add up to the totals. Some tax authorities ask for the other.
+- **What about credit notes that the older routine has already paid out?** All of an invoice's notes are priced again, and the account shows how each differs. No note is made to settle the difference.
 
 ## Rules that must always hold
 1. Line discounts add up to the invoice discount exactly.
 2. A line that a discount excludes gets none of it.
-3. No line is discounted below zero, and none gets a cent more or less than its exact share.
+3. No line is discounted below zero, and each line's share of a discount is less than a cent from exact.
 4. The lines of an invoice or a credit note add up to its totals, and a price that includes tax is what the customer pays.
 5. Crediting every line, in any number of credit notes, returns exactly the amount and the tax that were charged.
 6. Credit notes never return more than was charged, and never charge the customer.
 7. Every penny of difference from the old figures is traced to one step.
+
+## Other rules
+- A discount comes off prices as they're listed: off the gross where a price includes tax, and off the net elsewhere.
+- A percentage has up to four decimal places. It's rounded once for the invoice, and then spread.
+- Tax rates are those of the invoice's date, on its credit notes too. A note's own date is only printed.
+- The currency is only a label, and every currency has two decimal places.
+- An invoice is refused for an unknown field, a line number that isn't on it, a credit note number that's listed twice, or a credit for more units than are left.
+- Nothing is printed for a file that's refused, and the other files are still done.
+- Adding a credit note at the end never changes the earlier ones.
+- A line whose steps cancel out is still shown in the account.
+- If the old figures for a document come to more than 10^16, as they can once an old line is below zero, the file is refused. `--documents-only` still prints it.

@@ -1,3 +1,66 @@
 # Where the Penny Went
 
-Corrects how an invoice spreads discounts over its lines, and traces every penny of difference from the older routine to one step.
+`penny` corrects how an invoice spreads discounts over lines with different tax rates. It prints the corrected invoice and its credit notes, and traces every penny of difference from the older routine to one step.
+
+The older routine is the Python module [legacy/billing.py](legacy/billing.py). `penny` still asks it for tax rates, and runs it in a sandbox to get the old figures. Its table of rates for CH, DE, FR and GB is a sample, so check it before you rely on it.
+
+## Running it
+Building needs Stet, Python 3.11 or later and a C compiler. Keep the folder out/penny.foreign beside the program.
+
+    stet release -o out/penny
+    out/penny examples/bookshop.json
+    out/penny --documents-only examples/bookshop.json
+
+Name as many files as you like. `--documents-only` leaves out the account of the differences. The exit code is 1 if any file was refused, with the reason on standard error, 2 for a wrong command line, and 3 if output was lost.
+
+Each document is followed by its account, as in this part of [the example's output](examples/bookshop.txt):
+
+    Where the pennies went  Discount    Net   Tax  Total  Why
+    Line 3, old                 5.31  19.19  0.00  19.19
+      Discount 2, Voucher      -0.01  +0.01        +0.01  its share of 10.00 is 2.2457...: 2.24 with no spare cent, not 2.25
+    Line 3, corrected           5.30  19.20  0.00  19.20
+
+    The old lines' discounts came to 22.41, not 22.40.
+
+## The input
+A file holds one invoice in JSON, like [examples/bookshop.json](examples/bookshop.json). Lines are numbered from 1.
+
+| In | Required | Optional |
+|-|-|-|
+| The invoice | `number`, `customer`, `date`, `country`, `currency`, `lines` | `discounts`, `credit_notes` |
+| A line | `description`, `unit_price`, and a tax `category`, such as `standard`, `reduced` or `exempt` | `quantity` (1), `includes_tax` (false) |
+| A discount | `name`, and `off`, which is `{"percent": 12.5}` or `{"amount": 10.00}` | `excludes`, a list of line numbers |
+| A credit note | `number`, `date`, and `items`, each with a `line` and a `quantity` | |
+
+Prices are in whole cents, and quantities in whole units. An invoice's prices may come to 1,000,000,000,000.00 at most, since the old floats lose whole cents not far above that. List all of an invoice's credit notes, in the order that they were issued.
+
+## The steps
+Wherever an amount is rounded, it goes to the nearest cent, and a half goes up.
+
+| Step | Now | In the older routine |
+|-|-|-|
+| Discount 1, 2, ... | Each applies to what the earlier ones left. Its shares are rounded down, and the spare cents go to the lines that lost the most, earlier lines first. | Each share is rounded on its own. |
+| Part returned | A credit is what all of the line's returned units come to, less what was credited before. | Each credit is rounded on its own. |
+| Adding up | Totals are the sum of the lines. | Totals are rounded on their own. |
+| Tax | It's rounded on each line. A credit has the tax on all that's been returned, less the tax credited before. | It's worked out in floats, for each credit on its own. |
+
+To find the step behind a penny, `penny` has the older routine price the invoice again and again, with one more step done the new way each time. What changes between two runs belongs to that step. So if a penny of discount also moves the tax, both are traced to the discount.
+
+## What's proved
+For every invoice that's accepted:
+- The shares of each discount add up to it exactly, and the lines' discounts add up to the invoice's.
+- A line gets no share of a discount that excludes it. Every other share is less than a cent from its exact value, and no line goes below zero.
+- An invoice line's tax is right to the nearest cent for its rate, and an exempt line has none. Where a price includes tax, the line's total is that price less its discount.
+- The lines of every invoice and credit note add up to its totals, and net plus tax is the total.
+- Once all of a line's units are credited, in any number of notes, so are exactly its discount, net amount, tax and total. Once every line is, the notes' totals add up to the invoice's.
+- Credit notes never return more of a line than was charged, and have no negative figure. They aren't refused if they have different numbers and credit only what was sold.
+- In an account, the old figures plus the steps' pennies are exactly the corrected figures.
+
+## What's only tested
+- That a penny is put down to the right step, and that each account starts from the right old figures.
+- Which line gets a spare cent, how a credit for part of a line is rounded, and which invoices are refused.
+- Reading the JSON, all of the Python, and the printed text, including the summary by rate and the reasons. The built program's figures are compared with an exact model on 1,500 random invoices.
+
+It's checked at run time that a rate from Python is from 0% to 100% with at most four decimal places, and that no sum overflows.
+
+An invoice with 20,000 lines, 10 discounts and 6,000 credit notes takes about 11 seconds. The older routine runs again for each discount, so the time grows faster than their number does.
