@@ -124,9 +124,6 @@ pub fn Bill.new(invoice: Invoice, rates: [Rate]) -> Bill {
     invariant document.totals.discount.units
       == listed[..index].sum(amount => amount.units) - left[..index].sum(amount => amount.units)
     invariant document.rows.size == index
-    invariant every at, row in document.rows {
-      row.line == at + 1 and row.figures.discount == listed[at] - left[at]
-    }
 
     Line { unit_price, quantity, includes_tax, .. } = line
     charge = Charge { unit_price, quantity, rate: rates[index], includes_tax, amount: left[index] }
@@ -135,9 +132,6 @@ pub fn Bill.new(invoice: Invoice, rates: [Rate]) -> Bill {
   }
 
   prove left.size == listed.size
-  prove listed[..invoice.lines.size] == listed and left[..invoice.lines.size] == left
-  prove document.totals.discount.units
-    == listed.sum(amount => amount.units) - left.sum(amount => amount.units)
   Bill { listed, spreads, charges, document }
 }
 

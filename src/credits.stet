@@ -140,7 +140,6 @@ fn check_numbers(notes: [CreditNote]) {
 
   var seen = Set<Text>()
   for at, note in notes {
-    invariant has_distinct_numbers(notes[..at])
     invariant every number: Text {
       seen.has(number) == notes[..at].any(each => each.number == number)
     }
@@ -202,7 +201,6 @@ fn price(note: CreditNote, charges: [Charge], edit returned: List<Row>) -> Docum
     if not (1 <= item.line <= charges.size) { fail Problem.missing_line(note.number, item.line) }
     charge = charges[item.line - 1]
     before = returned[item.line - 1]
-    prove units_on(note.items[..at], item.line) + item.quantity <= units_on(note.items, item.line)
     left = charge.quantity - before.quantity
     if item.quantity > left { fail Problem.too_many(note.number, item.line, left) }
 

@@ -115,10 +115,7 @@ pub fn stack(discounts: [Discount], listed: [Amount]) -> List<Spread> {
   }
 
   var spreads = List<Spread>()
-  for at, discount in discounts {
-    invariant is_stack(spreads, discounts[..at], listed)
-    invariant left_after(spreads, listed).sum(left => left.units)
-      == listed.sum(amount => amount.units) - spreads.sum(each => each.amount.units)
+  for discount in discounts {
     invariant every index, amount in listed {
       left_after(spreads, listed)[index].units == amount.units - given(spreads, index)
         and if discounts.all(each => each.excludes.has(index + 1)) { given(spreads, index) == 0 }

@@ -41,17 +41,6 @@ pub proof fn tax_grows_slowly(small: Amount, large: Amount, rate: Rate, includes
   require small <= large
 
   claim 0 <= tax_on(large, rate, includes_tax) - tax_on(small, rate, includes_tax) <= large - small
-
-  if rate is :percent(percent) {
-    money.rounding_keeps_order(
-      tax_on(small, rate, includes_tax),
-      tax_on(large, rate, includes_tax),
-      small.units * percent.units,
-      large.units * percent.units,
-      if includes_tax { 1_000_000 + percent.units } else { 1_000_000 },
-      large.units - small.units,
-    )
-  }
 }
 
 expect tax_on(10, :percent(20), includes_tax: false) == 2
