@@ -1,5 +1,5 @@
 // These tests run the real main, and the real Python module, on a simulated machine.
-import server/scenarios { CommandResult, run_command, write_file }
+import server/scenarios { CommandResult, run_command, start_command, write_file }
 
 const bookshop: Str = embed "../examples/bookshop.json"
 const bookshop_output: Str = embed "../examples/bookshop.txt"
@@ -49,6 +49,28 @@ test "a file that's refused doesn't stop the others" with scenarios {
       stderr: "penny: absent: no such file or folder\n",
     }
   })
+}
+
+test "output that's lost has its own exit code" with scenarios {
+  with_tool(() => {
+    process = start_command("bookshop.json")
+    process.close_output()
+    expect process.wait_for_exit(1m) == 3
+  })
+}
+
+test "an invoice needs a line, and a credit note an item" {
+  header = bookshop.cut_text(`"lines"`).0
+  expect corrected("{header}\"lines\": []}".bytes, documents_only: true) fails json.Error {
+    path: "lines",
+    ..,
+  }
+
+  emptied = bookshop.replace(`[{ "line": 1, "quantity": 1 }]`, "[]")
+  expect corrected(emptied.bytes, documents_only: true) fails json.Error {
+    path: "credit_notes[0].items",
+    ..,
+  }
 }
 
 test "a file has to be named" with scenarios {

@@ -18,7 +18,7 @@ pub spec fn is_rounded(rounded: Money, numerator: Int, denominator: Int) -> Bool
   -denominator < 2 * (rounded.units * denominator - numerator) <= denominator
 }
 
-// Returns the fraction `part / whole` of an amount. This is the only place that rounds money.
+// Returns the fraction `part / whole` of an amount, to the nearest cent.
 pub fn fraction(amount: Amount, part: Int, whole: Int) -> Amount {
   require 0 <= part <= whole and whole > 0
 
@@ -28,7 +28,7 @@ pub fn fraction(amount: Amount, part: Int, whole: Int) -> Amount {
   amount.mul_div(part, whole, :half_up) else never
 }
 
-// Rounding keeps two fractions in order, and no further apart than `gap` cents if they weren't.
+// Two fractions that are in order and at most `gap` cents apart are still so once they're rounded.
 pub proof fn rounding_keeps_order(
   low: Money,
   high: Money,
