@@ -1,7 +1,7 @@
 // Prices credit notes. A credit is what all of a line's returned units come to, less what has been
 // credited for the line already, so rounding never builds up from one note to the next.
 import ./bill { Bill, Charge, more_units_cost_more }
-import ./document { Column, Document, Figures, Row, cents }
+import ./document { Column, Document, Figures, Row, cents, column_sum, totals_are_column_sums }
 import ./invoice { CreditNote, Item }
 
 pub type Problem =
@@ -125,12 +125,7 @@ pub fn issue(bill: Bill, notes: [CreditNote]) -> List<Document> {
     returned == bill.document.rows
   }
 
-  prove every column: Column {
-    cents(bill.document.totals, column) == column_sum(bill.document.rows, column)
-  } by {
-    cases column
-  }
-
+  proof totals_are_column_sums(bill.document)
   documents
 }
 
@@ -157,10 +152,6 @@ spec fn is_tally(returned: [Row], charges: [Charge]) -> Bool {
       and 0 <= row.quantity <= charges[index].quantity
       and row.figures == charges[index].for_units(row.quantity)
   }
-}
-
-spec fn column_sum(rows: [Row], column: Column) -> Int {
-  rows.sum(row => cents(row.figures, column))
 }
 
 // Says that a tally has grown by just these items, which were priced as `document`.

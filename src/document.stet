@@ -54,6 +54,18 @@ pub type Document { pub readonly rows: List<Row> = [], pub readonly totals: Figu
   claim @totals.total.units == @rows.sum(row => row.figures.total.units)
   claim every row in @rows { row.figures.net + row.figures.tax == row.figures.total }
 
+pub spec fn column_sum(rows: [Row], column: Column) -> Int {
+  rows.sum(row => cents(row.figures, column))
+}
+
+pub proof fn totals_are_column_sums(document: Document) {
+  claim every column: Column {
+    cents(document.totals, column) == column_sum(document.rows, column)
+  } by {
+    cases column
+  }
+}
+
 pub fn Document.new() -> Document { Document {} }
 
 pub fn Document.add(edit self, row: Row) {

@@ -5,6 +5,7 @@ import ./bill { Bill }
 import ./document { Document, Figures }
 import ./invoice { CreditNote, Invoice }
 import ./money { Money, written }
+import ./summary
 
 pub fn invoice_text(invoice: Invoice, bill: Bill) -> Text {
   var sections: List<Text> = [
@@ -92,13 +93,10 @@ fn discounts_table(invoice: Invoice, bill: Bill) -> Text {
 }
 
 fn rates_table(bill: Bill, document: Document) -> Text {
-  var by_rate = Map<Text, Figures>()
-  for row in document.rows {
-    edit sum = by_rate.get_or_insert(bill.charges[row.line - 1].rate.text(), Figures {})
-    sum = sum.plus(row.figures)
+  var cells: List<List<Text>> = [["Rate", "Net", "Tax"]]
+  for rate, sum in summary.by_rate(document, bill.charges) {
+    cells.push([rate.text(), written(sum.net), written(sum.tax)])
   }
 
-  var cells: List<List<Text>> = [["Rate", "Net", "Tax"]]
-  for rate, sum in by_rate { cells.push([rate, written(sum.net), written(sum.tax)]) }
   unicode.format_table(cells, [:left, :right, :right])
 }

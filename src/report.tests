@@ -1,0 +1,31 @@
+import ./credits
+import ./samples { invoice_of, line, notes_of }
+
+// Lines 1, 3 and 6 share a rate, though line 3's price includes its tax.
+fn mixed_rates() -> (Invoice, Bill) {
+  invoice =
+    invoice_of([line(10, 2), line(4), line(6, includes_tax: true), line(7), line(8), line(1)])
+  (
+    invoice,
+    Bill(invoice, [:percent(20), :percent(5), :percent(20), :exempt, :percent(0), :percent(20)]),
+  )
+}
+
+test "an invoice's summary adds up the lines at each rate, and keeps exempt apart from 0%" {
+  (invoice, bill) = mixed_rates()
+  expect invoice_text(invoice, bill).lines().last_items(5) == [
+    "Rate      Net   Tax",
+    "20%     26.00  5.20",
+    "5%       4.00  0.20",
+    "exempt   7.00  0.00",
+    "0%       8.00  0.00",
+  ]
+}
+
+test "a credit note's summary has just what it credits, at the rates of those lines" {
+  (invoice, bill) = mixed_rates()
+  notes = notes_of([[(2, 1), (1, 1), (3, 1), (1, 1)]])
+  text = credit_note_text(invoice, bill, notes[0], credits.issue(bill, notes)[0])
+  expect text.lines().last_items(3)
+    == ["Rate    Net   Tax", "5%     4.00  0.20", "20%   25.00  5.00"]
+}
