@@ -20,7 +20,7 @@
 - A percentage has up to four decimal places. It's rounded once for the invoice, and then spread.
 - Tax rates are those of the invoice's date, on its credit notes too. A note's own date is only printed.
 - The currency is only a label, and every currency has two decimal places.
-- An invoice is refused for an unknown field, a line number that isn't on it, a credit note number that's listed twice, or a credit for more units than are left.
+- An invoice is refused for an unknown field, a date in the year 0000, a line number that isn't on it, a credit note number that's listed twice, or a credit for more units than are left.
 - Nothing is printed for a file that's refused, and the other files are still done.
 - Adding a credit note at the end never changes the earlier ones.
 - A line whose steps cancel out is still shown in the account.

@@ -6,6 +6,9 @@ import ./money { Amount }
 
 pub type Quantity = Int where it >= 1
 
+// Python's dates start at the year 1, and passing it an earlier one would end the program.
+pub type Date = time.Date where it.year >= 1, "can't be before the year 1"
+
 pub type Lines = List<Line> where it.size > 0, "an invoice needs a line"
 
 pub data Line {
@@ -21,12 +24,12 @@ pub data Item { line: Int, quantity: Quantity }
 
 pub type Items = List<Item> where it.size > 0, "a credit note needs an item"
 
-pub data CreditNote { number: Text, date: time.Date, items: Items }
+pub data CreditNote { number: Text, date: Date, items: Items }
 
 pub data Invoice is Json {
   number: Text,
   customer: Text,
-  date: time.Date,
+  date: Date,
   country: Text,
   currency: Text,
   lines: Lines,

@@ -22,6 +22,8 @@ table Mistake        | from: Str                  | to: Str                    |
   over_100_percent   | "12.5"                     | "100.5"                    | `"discounts[0].off.percent": must be 0 to 100`
   misspelled_field   | "excludes"                 | "exclude"                  | `"discounts[0]": line 14: exclude isn't allowed here. Did you mean excludes?`
   no_such_day        | "2026-03-02"               | "2026-02-30"               | `"date": must be a date, such as 2026-01-02`
+  year_zero          | "2026-03-02"               | "0000-03-02"               | `"date": can't be before the year 1`
+  credit_year_zero   | "2026-03-09"               | "0000-03-09"               | `"credit_notes[0].date": can't be before the year 1`
   unknown_country    | `"GB"`                     | `"XX"`                     | `invoice line 1: there are no tax rates for the country XX`
   before_any_rate    | "2026-03-02"               | "1999-03-02"               | `invoice line 1: GB has no standard rate for 1999-03-02`
   missing_line       | "[4]"                      | "[5]"                      | `the discount "Trade" excludes line 5, which isn't on the invoice`
