@@ -36,6 +36,16 @@ pub data NoRate { line: Int, reason: Text }
 
 // Looks up each line's rate, as it was on the invoice's date.
 pub fn tax_rates(invoice: Invoice) -> List<Rate> {
+  claim before Legacy.tax_rate(country, category, date) {
+    country == invoice.country
+      and category == invoice.lines[Legacy.tax_rate.calls.size].category
+      and date == invoice.date
+  }
+
+  claim if succeeds {
+    result.size == invoice.lines.size and Legacy.tax_rate.calls.size == result.size
+  }
+
   var rates = List<Rate>()
   for index, line in invoice.lines {
     found = Legacy.tax_rate(invoice.country, line.category, invoice.date) catch e {

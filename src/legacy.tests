@@ -6,6 +6,12 @@ test "rates come from the older module, exactly" {
     == [:percent(8.1), :percent(2.6), :exempt]
 }
 
+test "a new rate applies to invoices from its first day" {
+  (day, percent) = each((3, Percent(17.5)), (4, Percent(20)))
+  date = time.Date.of(2011, 1, day) else panic("that's a date")
+  expect tax_rates(Invoice { ..invoice_of([line(1)]), date }) == [:percent(percent)]
+}
+
 test "a category that the older module doesn't know is refused" {
   expect tax_rates(invoice_of([line(1), line(1, category: "toys")])) fails NoRate {
     line: 2,

@@ -14,6 +14,34 @@ test "the example is printed in full" with scenarios {
   })
 }
 
+// Germany's standard rate went from 16% back to 19% on 2021-01-01.
+test "credit notes return the tax that was charged, though the rate has changed since" {
+  source = """
+    \{
+      "number": "INV-1", "customer": "Ann", "date": "2020-12-31", "country": "DE", "currency": "EUR",
+      "lines": [\{ "description": "Lamp", "category": "standard", "quantity": 3, "unit_price": 100 }],
+      "credit_notes": [
+        \{ "number": "CN-1", "date": "2020-12-31", "items": [\{ "line": 1, "quantity": 1 }] },
+        \{ "number": "CN-2", "date": "2021-01-01", "items": [\{ "line": 1, "quantity": 2 }] }
+      ]
+    }
+    """
+  printed = corrected(source.bytes, documents_only: false)
+  expect printed.lines()
+      .filter(each => each.contains("%"))
+      .map(each => each.words().list().join(" "))
+    == [
+      "1 Lamp 3 100.00 16% 0.00 300.00 48.00 348.00",
+      "16% 300.00 48.00",
+      "1 Lamp 1 100.00 16% 0.00 100.00 16.00 116.00",
+      "16% 100.00 16.00",
+      "1 Lamp 2 100.00 16% 0.00 200.00 32.00 232.00",
+      "16% 200.00 32.00",
+    ]
+  expect printed.contains("Ann, 2021-01-01, in EUR")
+  expect printed.count("Every figure is the same as the old one.") == 3
+}
+
 // Each case changes one thing in the example.
 table Mistake        | from: Str                  | to: Str                    | message: Str {
   part_of_a_cent     | "19.99"                    | "19.995"                   | `"lines[0].unit_price": must have at most 2 digits after the point`
