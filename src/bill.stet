@@ -1,5 +1,5 @@
 // The corrected invoice: what each line is charged, after its discounts and with its tax.
-import ./discounts { Spread, given, is_stack, left_after }
+import ./discounts { Spread, all_fit, given, is_stack, left_after }
 import ./document { Column, Document, Figures, Row, cents }
 import ./invoice { Invoice, Line, Quantity }
 import ./money { Amount, Money, fraction, max_amount }
@@ -79,9 +79,24 @@ spec fn is_priced(figures: Figures, line: Line, rate: Rate) -> Bool {
     and is_tax_on(figures.tax, amount, rate, line.includes_tax)
 }
 
+spec fn excludes_own_lines(invoice: Invoice) -> Bool {
+  every discount in invoice.discounts, line in discount.excludes { 1 <= line <= invoice.lines.size }
+}
+
+spec fn is_within_limit(lines: [Line]) -> Bool {
+  lines.sum(line => line.unit_price.units * line.quantity) <= max_amount.units
+}
+
 // `rates` has the tax rate of each line.
 pub fn Bill.new(invoice: Invoice, rates: [Rate]) -> Bill {
   require rates.size == invoice.lines.size
+
+  // Every valid invoice is accepted, and no other.
+  claim never panics
+  claim succeeds
+    == (excludes_own_lines(invoice)
+      and is_within_limit(invoice.lines)
+      and if listed_amounts(invoice.lines) returns listed { all_fit(invoice.discounts, listed) })
 
   claim if succeeds {
     result.listed.size == invoice.lines.size and result.document.rows.size == invoice.lines.size
@@ -93,6 +108,15 @@ pub fn Bill.new(invoice: Invoice, rates: [Rate]) -> Bill {
       result.listed[index].units == line.unit_price.units * line.quantity
         and result.document.rows[index].quantity == line.quantity
         and is_priced(result.document.rows[index].figures, line, rates[index])
+    }
+  }
+
+  // Credit notes and the summary by rate go by the charges, so those keep each line's own terms.
+  claim if succeeds {
+    every index, line in invoice.lines {
+      result.charges[index].rate == rates[index]
+        and result.charges[index].unit_price == line.unit_price
+        and result.charges[index].includes_tax == line.includes_tax
     }
   }
 
@@ -124,10 +148,15 @@ pub fn Bill.new(invoice: Invoice, rates: [Rate]) -> Bill {
     invariant document.totals.discount.units
       == listed[..index].sum(amount => amount.units) - left[..index].sum(amount => amount.units)
     invariant document.rows.size == index
+    invariant 0 <= document.totals.discount.units <= listed[..index].sum(amount => amount.units)
+    invariant 0 <= document.totals.net.units <= listed[..index].sum(amount => amount.units)
+    invariant 0 <= document.totals.tax.units <= listed[..index].sum(amount => amount.units)
+    invariant document.totals.total.units == document.totals.net.units + document.totals.tax.units
 
     Line { unit_price, quantity, includes_tax, .. } = line
     charge = Charge { unit_price, quantity, rate: rates[index], includes_tax, amount: left[index] }
     charges.push(charge)
+    prove listed[..index].sum(amount => amount.units) <= max_amount.units
     document.add(Row { line: index + 1, quantity, figures: charge.for_units(quantity) })
   }
 
@@ -137,6 +166,8 @@ pub fn Bill.new(invoice: Invoice, rates: [Rate]) -> Bill {
 
 // A mistyped number would otherwise discount the very line that it was meant to leave out.
 fn check_exclusions(invoice: Invoice) {
+  claim succeeds == excludes_own_lines(invoice)
+
   for discount in invoice.discounts {
     for line in discount.excludes {
       if not (1 <= line <= invoice.lines.size) {
@@ -147,7 +178,7 @@ fn check_exclusions(invoice: Invoice) {
 }
 
 fn listed_amounts(lines: [Line]) -> List<Amount> {
-  claim fails == (lines.sum(line => line.unit_price.units * line.quantity) > max_amount.units)
+  claim succeeds == is_within_limit(lines)
   claim if succeeds {
     result.size == lines.size
       and result.sum(amount => amount.units) <= max_amount.units

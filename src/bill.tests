@@ -25,3 +25,16 @@ test "prices may come to the limit, and no more" {
   expect Bill(invoice_of([line(max_amount), line(0.01)]), [:exempt, :exempt]) fails Problem.too_much
   expect Bill(invoice_of([line(2, Int.max_value())]), [:exempt]) fails Problem.too_much
 }
+
+test "a later discount may use up just what a spare cent left of its lines" {
+  // The first takes 3.34 off line 1, and 3.33 off each of the others.
+  lines = [line(10), line(10), line(10)]
+  rates = List.filled(3, Rate.exempt)
+  first = offer(:amount(10))
+  expect Bill(invoice_of(lines, [first, offer(:amount(6.67), [1, 3])]), rates).charges[1].amount
+    == 0
+  expect Bill(
+    invoice_of(lines, [first, offer(:amount(6.67), [2, 3])]),
+    rates,
+  ) fails discounts.TooLarge { base: 6.66, .. }
+}

@@ -25,6 +25,10 @@ pub spec fn covered(discount: Discount, before: [Amount]) -> Int {
   range_list(0, before.size).sum(index => weight(discount, before, index))
 }
 
+spec fn is_too_large(discount: Discount, before: [Amount]) -> Bool {
+  discount.off is :amount(amount) and amount.units > covered(discount, before)
+}
+
 // All that has to be true of a discount's spread over lines that stood at `before`.
 pub spec fn is_fair(spread: Spread, discount: Discount, before: [Amount]) -> Bool {
   spread.base.units == covered(discount, before)
@@ -52,7 +56,8 @@ pub spec fn is_fair(spread: Spread, discount: Discount, before: [Amount]) -> Boo
 pub fn spread(discount: Discount, before: [Amount]) -> Spread {
   require before.sum(amount => amount.units) <= money.max_amount.units
 
-  claim fails == (discount.off is :amount(amount) and amount.units > covered(discount, before))
+  claim never panics
+  claim fails == is_too_large(discount, before)
   claim if succeeds { is_fair(result, discount, before) }
   claim if succeeds {
     result.left.sum(left => left.units) == before.sum(left => left.units) - result.amount.units
@@ -62,6 +67,13 @@ pub fn spread(discount: Discount, before: [Amount]) -> Spread {
     if discount.excludes.has(index + 1) { 0 } else { before[index].units }
   })
 
+  prove every index, each in weights {
+    0 <= each <= before[index].units and each == weight(discount, before, index)
+  }
+
+  prove weights.sum() == covered(discount, before)
+  prove weights.sum() <= before.sum(amount => amount.units)
+  prove every count in 0..=weights.size { 0 <= weights[..count].sum() <= weights.sum() }
   base: Amount = Money.units(weights.sum())
   amount = match discount.off {
     :amount(amount) => amount
@@ -76,8 +88,17 @@ pub fn spread(discount: Discount, before: [Amount]) -> Spread {
 }
 
 fn apportion(amount: Amount, weights: [Int]) -> List<Amount> {
+  proved require weights.all(each => each >= 0) and amount.units <= weights.sum()
+
+  claim never panics
+  claim result.size == weights.size
+    and every index, share in result { share.units <= weights[index] }
+
   if amount == 0 { return List.filled(weights.size, amount) }
   shares = Money(amount).split_by_weights(weights) else panic("the lines cover the discount")
+  prove every each in weights { each <= weights.sum() }
+  prove every index, share in shares { 0 <= share.units <= weights[index] }
+  prove every share in shares { share.units <= amount.units }
   shares.map(share => Amount(share))
 }
 
@@ -97,10 +118,47 @@ pub spec fn given(spreads: [Spread], index: Int) -> Int {
   spreads.sum(each => each.shares.get(index)?.units else 0)
 }
 
+// Says that these are just what `spread` makes of the first few discounts, spare cents and all.
+spec fn are_first_spreads(spreads: [Spread], discounts: [Discount], listed: [Amount]) -> Bool {
+  spreads.size <= discounts.size and every at, each in spreads {
+    before = if at == 0 { listed } else { spreads[at - 1].left }
+    before.sum(amount => amount.units) <= money.max_amount.units
+      and spread(discounts[at], before) returns made
+      and made == each
+  }
+}
+
+// Says that no fixed discount is more than its lines have left when its turn comes.
+pub spec fn all_fit(discounts: [Discount], listed: [Amount]) -> Bool {
+  every earlier: List<Spread> {
+    if earlier.size < discounts.size and are_first_spreads(earlier, discounts, listed) {
+      not is_too_large(discounts[earlier.size], left_after(earlier, listed))
+    }
+  }
+}
+
+// The discounts can only fall one way.
+proof fn spreads_agree(
+  short: [Spread],
+  long: [Spread],
+  discounts: [Discount],
+  listed: [Amount],
+  at: Int,
+) {
+  require are_first_spreads(short, discounts, listed), are_first_spreads(long, discounts, listed)
+  require 0 <= at < short.size <= long.size
+
+  claim short[at] == long[at]
+
+  if at > 0 { spreads_agree(short, long, discounts, listed, at - 1) }
+}
+
 // Applies the discounts in order, each to what the earlier ones left.
 pub fn stack(discounts: [Discount], listed: [Amount]) -> List<Spread> {
   require listed.sum(amount => amount.units) <= money.max_amount.units
 
+  claim never panics
+  claim succeeds == all_fit(discounts, listed)
   claim if succeeds { is_stack(result, discounts, listed) }
   claim if succeeds {
     left_after(result, listed).sum(left => left.units)
@@ -115,13 +173,22 @@ pub fn stack(discounts: [Discount], listed: [Amount]) -> List<Spread> {
   }
 
   var spreads = List<Spread>()
-  for discount in discounts {
+  for at, discount in discounts {
+    invariant spreads.size == at and are_first_spreads(spreads, discounts, listed)
     invariant every index, amount in listed {
       left_after(spreads, listed)[index].units == amount.units - given(spreads, index)
         and if discounts.all(each => each.excludes.has(index + 1)) { given(spreads, index) == 0 }
     }
 
     spreads.push(spread(discount, left_after(spreads, listed)))
+  }
+
+  prove every earlier: List<Spread> {
+    if 0 < earlier.size < discounts.size and are_first_spreads(earlier, discounts, listed) {
+      earlier[earlier.size - 1] == spreads[earlier.size - 1]
+    }
+  } by {
+    spreads_agree(earlier, spreads, discounts, listed, earlier.size - 1)
   }
 
   spreads
