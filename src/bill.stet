@@ -2,7 +2,7 @@
 import ./discounts { Spread, all_fit, given, is_stack, left_after }
 import ./document { Column, Document, Figures, Row, cents }
 import ./invoice { Invoice, Line, Quantity }
-import ./money { Amount, Money, fraction, max_amount }
+import ./money { Amount, Money, fraction, is_rounded, max_amount }
 import ./tax { Rate, is_tax_on, tax_on }
 
 // A line, with the `amount` that its discounts left of it.
@@ -21,6 +21,7 @@ pub fn Charge.for_units(self, units: Int) -> Figures {
   claim result.net + result.tax == result.total
   claim if units == 0 { result == Figures {} }
   claim if units == @quantity { result.discount == @unit_price * units - @amount }
+  claim is_rounded(@amount_in(result), @amount.units * units, @quantity)
 
   amount = fraction(@amount, units, @quantity)
   tax = tax_on(amount, @rate, @includes_tax)

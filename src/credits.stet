@@ -41,16 +41,55 @@ spec fn has_distinct_numbers(notes: [CreditNote]) -> Bool {
   every later in 0..notes.size, earlier in 0..later { notes[earlier].number != notes[later].number }
 }
 
+// Says that the notes have different numbers, and credit only what was sold.
+spec fn are_valid(notes: [CreditNote], bill: Bill) -> Bool {
+  has_distinct_numbers(notes)
+    and (every note in notes, item in note.items { 1 <= item.line <= bill.charges.size })
+    and every row in bill.document.rows { units_returned(notes, row.line) <= row.quantity }
+}
+
+// Says that a row credits an item, after `earlier` units of its line were credited already.
+spec fn credits_item(row: Row, item: Item, earlier: Int, charges: [Charge]) -> Bool {
+  charge = charges.get(item.line - 1) else return false
+  row.line == item.line
+    and row.quantity == item.quantity
+    and row.earlier == earlier
+    and 0 <= row.earlier <= charge.quantity - row.quantity
+    and every column: Column {
+      cents(row.figures, column)
+        == cents(charge.for_units(row.earlier + row.quantity), column)
+          - cents(charge.for_units(row.earlier), column)
+    }
+}
+
+// Says that the rows credit these items, in order, after the `earlier` notes.
+spec fn credits_items(
+  rows: [Row],
+  items: [Item],
+  earlier: [CreditNote],
+  charges: [Charge],
+) -> Bool {
+  rows.size == items.size and every at, item in items {
+    credits_item(
+      rows[at],
+      item,
+      units_returned(earlier, item.line) + units_on(items[..at], item.line),
+      charges,
+    )
+  }
+}
+
 // Prices an invoice's credit notes, in the order that they were issued.
 pub fn issue(bill: Bill, notes: [CreditNote]) -> List<Document> {
-  // However the units are split among notes, what was sold can be credited.
-  claim if has_distinct_numbers(notes)
-      and (every note in notes, item in note.items { 1 <= item.line <= bill.charges.size })
-      and (every row in bill.document.rows { units_returned(notes, row.line) <= row.quantity }) {
-    succeeds
-  }
+  // However the units are split among notes, what was sold can be credited, and nothing else.
+  claim succeeds == are_valid(notes, bill)
 
-  claim if succeeds { result.size == notes.size }
+  // Each note's rows are its own items, priced by nothing but the notes before it.
+  claim if succeeds {
+    result.size == notes.size and every at, note in notes {
+      credits_items(result[at].rows, note.items, notes[..at], bill.charges)
+    }
+  }
 
   // Once all of a line's units are back, so is exactly what it was charged, in every column.
   claim if succeeds {
@@ -91,6 +130,10 @@ pub fn issue(bill: Bill, notes: [CreditNote]) -> List<Document> {
   for at, note in notes {
     invariant documents.size == at and is_tally(returned, bill.charges)
     invariant every each in documents { never_charges(each) }
+    invariant every index, each in documents {
+      credits_items(each.rows, notes[index].items, notes[..index], bill.charges)
+    }
+
     invariant every index, row in returned {
       row.quantity == units_returned(notes[..at], index + 1)
     }
@@ -127,6 +170,15 @@ pub fn issue(bill: Bill, notes: [CreditNote]) -> List<Document> {
 
   proof totals_are_column_sums(bill.document)
   documents
+}
+
+// A note that has been sent out stays as it was, however many are added after it.
+pub proof fn later_notes_change_nothing(bill: Bill, notes: [CreditNote], count: Int) {
+  require 0 <= count <= notes.size
+
+  claim if issue(bill, notes) returns documents {
+    issue(bill, notes[..count]) == documents[..count]
+  }
 }
 
 // A note that was pasted twice would otherwise be paid twice.
@@ -169,6 +221,19 @@ spec fn has_grown(before: [Row], after: [Row], items: [Item], document: Document
     }
 }
 
+// The same as `credits_items`, with a tally in place of the earlier notes.
+spec fn follows_tally(rows: [Row], items: [Item], tally: [Row], charges: [Charge]) -> Bool {
+  rows.size == items.size and every at, item in items {
+    1 <= item.line <= tally.size
+      and credits_item(
+        rows[at],
+        item,
+        tally[item.line - 1].quantity + units_on(items[..at], item.line),
+        charges,
+      )
+  }
+}
+
 // `returned` has a row for each of the invoice's lines, with all that has been credited for it.
 fn price(note: CreditNote, charges: [Charge], edit returned: List<Row>) -> Document {
   proved require is_tally(returned, charges)
@@ -182,12 +247,16 @@ fn price(note: CreditNote, charges: [Charge], edit returned: List<Row>) -> Docum
 
   claim if succeeds { is_tally(returned, charges) and never_charges(result) }
   claim if succeeds { has_grown(old returned, returned, note.items, result) }
+  claim if succeeds {
+    follows_tally(result.rows, note.items, old returned, charges)
+  }
 
   var document = Document()
   for at, item in note.items {
     invariant is_tally(returned, charges)
     invariant never_charges(document)
     invariant has_grown(old returned, returned, note.items[..at], document)
+    invariant follows_tally(document.rows, note.items[..at], old returned, charges)
 
     if not (1 <= item.line <= charges.size) { fail Problem.missing_line(note.number, item.line) }
     charge = charges[item.line - 1]

@@ -26,6 +26,14 @@ test "a note may name a line twice" {
   expect issue(bill, notes_of([[(1, 1), (1, 2)]]))[0].totals == bill.document.totals
 }
 
+test "a note's rows are its own items, in its own order" {
+  bill = Bill(invoice_of([line(1, 5), line(10, 5)]), [:exempt, :exempt])
+  notes = issue(bill, notes_of([[(2, 1)], [(2, 3), (1, 4), (2, 1)]]))
+  expect notes[1].rows.map(row => (row.line, row.quantity, row.earlier))
+    == [(2, 3, 1), (1, 4, 0), (2, 1, 4)]
+  expect notes[1].rows.map(row => row.figures.total) == [30, 4, 10]
+}
+
 test "a later note doesn't change an earlier one" {
   bill = three_units()
   expect issue(bill, notes_of([[(1, 1)], [(1, 2)]]))[0] == issue(bill, notes_of([[(1, 1)]]))[0]
