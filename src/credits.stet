@@ -3,6 +3,7 @@
 import ./bill { Bill, Charge, more_units_cost_more }
 import ./document { Column, Document, Figures, Row, cents, column_sum, totals_are_column_sums }
 import ./invoice { CreditNote, Item }
+import ./money { is_near }
 
 pub type Problem =
   | missing_line(note: Text, line: Int)
@@ -35,6 +36,23 @@ spec fn never_charges(document: Document) -> Bool {
   every row in document.rows {
     row.figures.discount >= 0 and row.figures.net >= 0 and row.figures.tax >= 0
   }
+}
+
+// Says that a credit is less than a cent from its units' exact part of the line, and that its tax
+// is less than a cent from the exact tax on that credit.
+spec fn is_in_proportion(row: Row, charges: [Charge]) -> Bool {
+  charge = charges.get(row.line - 1) else return false
+  amount = if charge.includes_tax { row.figures.total } else { row.figures.net }
+  is_near(amount, charge.amount.units * row.quantity, charge.quantity)
+    and row.figures.discount.units == charge.unit_price.units * row.quantity - amount.units
+    and match charge.rate {
+      :exempt => row.figures.tax == 0
+      :percent(percent) => is_near(
+        row.figures.tax,
+        amount.units * percent.units,
+        if charge.includes_tax { 1_000_000 + percent.units } else { 1_000_000 },
+      )
+    }
 }
 
 spec fn has_distinct_numbers(notes: [CreditNote]) -> Bool {
@@ -179,6 +197,33 @@ pub proof fn later_notes_change_nothing(bill: Bill, notes: [CreditNote], count: 
   claim if issue(bill, notes) returns documents {
     issue(bill, notes[..count]) == documents[..count]
   }
+}
+
+// Nobody who returns part of a line has to wait for the rest of it to get their money.
+pub proof fn credits_are_in_proportion(bill: Bill, notes: [CreditNote]) {
+  claim if issue(bill, notes) returns documents {
+    every each in documents, row in each.rows { is_in_proportion(row, bill.charges) }
+  }
+
+  prove every row: Row, item: Item, earlier: Int {
+    if credits_item(row, item, earlier, bill.charges) { is_in_proportion(row, bill.charges) }
+  } by {
+    row_is_in_proportion(row, item, earlier, bill.charges)
+  }
+}
+
+proof fn row_is_in_proportion(row: Row, item: Item, earlier: Int, charges: [Charge]) {
+  require credits_item(row, item, earlier, charges)
+
+  claim is_in_proportion(row, charges)
+
+  charge = charges[row.line - 1]
+  before = charge.for_units(row.earlier)
+  after = charge.for_units(row.earlier + row.quantity)
+  prove cents(row.figures, :discount) == after.discount.units - before.discount.units
+  prove cents(row.figures, :net) == after.net.units - before.net.units
+  prove cents(row.figures, :tax) == after.tax.units - before.tax.units
+  prove cents(row.figures, :total) == after.total.units - before.total.units
 }
 
 // A note that was pasted twice would otherwise be paid twice.

@@ -18,6 +18,11 @@ pub spec fn is_rounded(rounded: Money, numerator: Int, denominator: Int) -> Bool
   -denominator < 2 * (rounded.units * denominator - numerator) <= denominator
 }
 
+// Says that `amount` is less than a cent from `numerator / denominator` cents.
+pub spec fn is_near(amount: Money, numerator: Int, denominator: Int) -> Bool {
+  -denominator < amount.units * denominator - numerator < denominator
+}
+
 // Returns the fraction `part / whole` of an amount, to the nearest cent.
 pub fn fraction(amount: Amount, part: Int, whole: Int) -> Amount {
   require 0 <= part <= whole and whole > 0
