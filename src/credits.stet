@@ -100,6 +100,7 @@ spec fn credits_items(
 // Prices an invoice's credit notes, in the order that they were issued.
 pub fn issue(bill: Bill, notes: [CreditNote]) -> List<Document> {
   // However the units are split among notes, what was sold can be credited, and nothing else.
+  claim never panics
   claim succeeds == are_valid(notes, bill)
 
   // Each note's rows are its own items, priced by nothing but the notes before it.
@@ -169,19 +170,10 @@ pub fn issue(bill: Bill, notes: [CreditNote]) -> List<Document> {
         <= units_returned(notes, index + 1)
     }
 
-    documents.push(price(note, bill.charges, edit returned))
+    documents.push(price(note, bill, edit returned))
   }
 
-  prove every index in 0..returned.size, column: Column {
-    cents(returned[index].figures, column) <= cents(bill.document.rows[index].figures, column)
-  } by {
-    more_units_cost_more(
-      bill.charges[index],
-      returned[index].quantity,
-      bill.charges[index].quantity,
-    )
-  }
-
+  proof tally_is_within_bill(returned, bill)
   prove if every row in bill.document.rows { units_returned(notes, row.line) == row.quantity } {
     returned == bill.document.rows
   }
@@ -251,6 +243,27 @@ spec fn is_tally(returned: [Row], charges: [Charge]) -> Bool {
   }
 }
 
+proof fn tally_is_within_bill(returned: [Row], bill: Bill) {
+  require is_tally(returned, bill.charges)
+
+  claim every index in 0..returned.size, column: Column {
+    0 <= cents(returned[index].figures, column) <= cents(bill.document.rows[index].figures, column)
+  } by {
+    more_units_cost_more(bill.charges[index], 0, returned[index].quantity)
+    more_units_cost_more(
+      bill.charges[index],
+      returned[index].quantity,
+      bill.charges[index].quantity,
+    )
+  }
+
+  claim every column: Column {
+    0 <= column_sum(returned, column) <= cents(bill.document.totals, column)
+  }
+
+  totals_are_column_sums(bill.document)
+}
+
 // Says that a tally has grown by just these items, which were priced as `document`.
 spec fn has_grown(before: [Row], after: [Row], items: [Item], document: Document) -> Bool {
   after.size == before.size
@@ -280,31 +293,35 @@ spec fn follows_tally(rows: [Row], items: [Item], tally: [Row], charges: [Charge
 }
 
 // `returned` has a row for each of the invoice's lines, with all that has been credited for it.
-fn price(note: CreditNote, charges: [Charge], edit returned: List<Row>) -> Document {
-  proved require is_tally(returned, charges)
+fn price(note: CreditNote, bill: Bill, edit returned: List<Row>) -> Document {
+  proved require is_tally(returned, bill.charges)
 
-  claim if (every item in note.items { 1 <= item.line <= charges.size })
+  claim never panics
+  claim if (every item in note.items { 1 <= item.line <= bill.charges.size })
       and (every index, row in old returned {
-        row.quantity + units_on(note.items, index + 1) <= charges[index].quantity
+        row.quantity + units_on(note.items, index + 1) <= bill.charges[index].quantity
       }) {
     succeeds
   }
 
-  claim if succeeds { is_tally(returned, charges) and never_charges(result) }
+  claim if succeeds { is_tally(returned, bill.charges) and never_charges(result) }
   claim if succeeds { has_grown(old returned, returned, note.items, result) }
   claim if succeeds {
-    follows_tally(result.rows, note.items, old returned, charges)
+    follows_tally(result.rows, note.items, old returned, bill.charges)
   }
 
   var document = Document()
   for at, item in note.items {
-    invariant is_tally(returned, charges)
+    invariant is_tally(returned, bill.charges)
     invariant never_charges(document)
     invariant has_grown(old returned, returned, note.items[..at], document)
-    invariant follows_tally(document.rows, note.items[..at], old returned, charges)
+    invariant follows_tally(document.rows, note.items[..at], old returned, bill.charges)
 
-    if not (1 <= item.line <= charges.size) { fail Problem.missing_line(note.number, item.line) }
-    charge = charges[item.line - 1]
+    if not (1 <= item.line <= bill.charges.size) {
+      fail Problem.missing_line(note.number, item.line)
+    }
+
+    charge = bill.charges[item.line - 1]
     before = returned[item.line - 1]
     left = charge.quantity - before.quantity
     if item.quantity > left { fail Problem.too_many(note.number, item.line, left) }
@@ -312,7 +329,20 @@ fn price(note: CreditNote, charges: [Charge], edit returned: List<Row>) -> Docum
     units = before.quantity + item.quantity
     after = Row { line: item.line, quantity: units, figures: charge.for_units(units) }
     proof more_units_cost_more(charge, before.quantity, units)
+    proof tally_is_within_bill(old returned, bill)
+    proof tally_is_within_bill(returned.with_item_at(item.line - 1, after), bill)
     figures = after.figures.minus(before.figures)
+    prove every column: Column {
+      cents(document.totals, column) + cents(figures, column) <= cents(bill.document.totals, column)
+    }
+
+    prove cents(document.totals, :discount) + cents(figures, :discount)
+      <= cents(bill.document.totals, :discount)
+    prove cents(document.totals, :net) + cents(figures, :net) <= cents(bill.document.totals, :net)
+    prove cents(document.totals, :tax) + cents(figures, :tax) <= cents(bill.document.totals, :tax)
+    prove cents(document.totals, :total) + cents(figures, :total)
+      <= cents(bill.document.totals, :total)
+
     document.add(Row {
       line: item.line,
       quantity: item.quantity,
