@@ -38,6 +38,18 @@ fn Trail.move_to(edit self, step: Step, figures: Figures) {
 
 pub data Account { rows: List<Trail>, totals: Trail }
 
+pub spec fn starts_at(account: Account, original: Priced) -> Bool {
+  account.totals.start == original.totals
+    and account.rows.size == original.rows.size
+    and every index, trail in account.rows { trail.start == original.rows[index] }
+}
+
+pub spec fn ends_at(account: Account, document: Document) -> Bool {
+  account.totals.end == document.totals
+    and account.rows.size == document.rows.size
+    and every index, trail in account.rows { trail.end == document.rows[index].figures }
+}
+
 fn Account.move_to(edit self, step: Step, priced: Priced) {
   require priced.rows.size == @rows.size
 
@@ -56,12 +68,7 @@ fn Account.move_to(edit self, step: Step, priced: Priced) {
 pub fn Account.new(original: Priced, stages: [Stage], document: Document) -> Account {
   require original.rows.size == document.rows.size
 
-  // It leads from the old figures to the corrected ones.
-  claim result.rows.size == document.rows.size
-  claim result.totals.start == original.totals and result.totals.end == document.totals
-  claim every index, trail in result.rows {
-    trail.start == original.rows[index] and trail.end == document.rows[index].figures
-  }
+  claim starts_at(result, original) and ends_at(result, document)
 
   var account = Account {
     rows: original.rows.map(row => Trail(row)),

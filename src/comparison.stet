@@ -1,7 +1,7 @@
 // Finds which step causes each difference from the older routine. It has that routine price the
 // invoice again and again, with one more step done the new way each time. What changes between two
 // runs is that step's doing, even if it shows up later, as when a penny of discount moves the tax.
-import ./account { Account, Stage }
+import ./account { Account, Stage, ends_at, starts_at }
 import ./bill { Bill }
 import ./discounts { left_after }
 import ./document { Document }
@@ -17,6 +17,22 @@ pub data Comparison {
 
 // `notes` are the invoice's credit notes, corrected.
 pub fn compare(invoice: Invoice, bill: Bill, notes: [Document]) -> Comparison {
+  // Each account starts at what the older routine, left to itself, gave for that document.
+  claim before Legacy.price(asked) { identical(asked, invoice) }
+  claim if succeeds {
+    last Legacy.price returned priced
+      and priced.size > notes.size
+      and starts_at(result.invoice, priced[0])
+      and every at, each in result.credit_notes { starts_at(each, priced[at + 1]) }
+  }
+
+  // Every document has an account, which ends at its own corrected figures.
+  claim if succeeds {
+    ends_at(result.invoice, bill.document)
+      and result.credit_notes.size == notes.size
+      and every at, note in notes { ends_at(result.credit_notes[at], note) }
+  }
+
   // Both lists have the invoice first, and then its credit notes.
   originals = Legacy.price(invoice)
   var stages = List.filled(1 + notes.size, List<Stage>())

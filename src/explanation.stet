@@ -1,6 +1,6 @@
 // Lays out the account of a document's differences, with the working behind each step.
 import unicode
-import ./account { Account, Step, Trail }
+import ./account { Account, Step, Trail, ends_at }
 import ./bill { Bill, Charge }
 import ./discounts { left_after }
 import ./document { Document, Figures, Row, add_up }
@@ -14,6 +14,8 @@ import ./tax { tax_on }
 pub data Explainer { invoice: read Invoice, bill: read Bill, old_spreads: [OldSpread] }
 
 pub fn Explainer.text(self, document: Document, account: Account) -> Text {
+  proved require ends_at(account, document)
+
   var cells = List<List<Text>>()
   for index, trail in account.rows {
     row = document.rows[index]
