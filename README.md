@@ -59,7 +59,7 @@ For every invoice that's accepted:
 ## What's only tested
 - That a penny is put down to the right step, and that each account starts from the right old figures.
 - Which line gets a spare cent, how a credit for part of a line is rounded, and which invoices are refused.
-- Reading the JSON, all of the Python, and the printed text, including the summary by rate and the reasons. The built program's figures are compared with an exact model on 1,500 random invoices.
+- Reading the JSON, all of the Python, and the printed text, including the summary by rate and the reasons. The built program's figures are compared with an exact model on 2,500 random invoices.
 
 It's checked at run time that a rate from Python is from 0% to 100% with at most four decimal places, and that no sum overflows.
 

@@ -11,8 +11,8 @@ import random
 import re
 import subprocess
 import sys
-from collections import Counter
-from datetime import date
+from collections import Counter, namedtuple
+from datetime import date, timedelta
 from fractions import Fraction
 from math import floor
 from pathlib import Path
@@ -21,10 +21,37 @@ sys.dont_write_bytecode = True
 sys.path.insert(0, str(Path(__file__).resolve().parent.parent / "legacy"))
 import billing
 
-RATES = {"standard": Fraction(20, 100), "reduced": Fraction(5, 100), "zero": 0, "exempt": 0}
+# Percentages, by their first day. They're written out again so that a slip in billing.py shows.
+RATES = {
+    "CH": {
+        "standard": {"2018-01-01": "7.7", "2024-01-01": "8.1"},
+        "reduced": {"2018-01-01": "2.5", "2024-01-01": "2.6"},
+        "lodging": {"2018-01-01": "3.7", "2024-01-01": "3.8"},
+    },
+    "DE": {
+        "standard": {"2007-01-01": "19", "2020-07-01": "16", "2021-01-01": "19"},
+        "reduced": {"2007-01-01": "7", "2020-07-01": "5", "2021-01-01": "7"},
+    },
+    "FR": {
+        "standard": {"2014-01-01": "20"},
+        "intermediate": {"2014-01-01": "10"},
+        "reduced": {"2014-01-01": "5.5"},
+    },
+    "GB": {
+        "standard": {"2010-01-01": "17.5", "2011-01-04": "20"},
+        "reduced": {"2010-01-01": "5"},
+        "zero": {"2010-01-01": "0"},
+    },
+}
 HALF = Fraction(1, 2)
 rng = random.Random(1)
-steps_seen = Counter()
+seen = Counter()
+
+# Amounts are in cents, and figures are a discount, a net amount, a tax and a total.
+Charge = namedtuple("Charge", "description unit_price quantity percent includes_tax amount")
+Spread = namedtuple("Spread", "amount weights shares left old_amount old_shares")
+Row = namedtuple("Row", "index units earlier figures")
+Case = namedtuple("Case", "invoice spreads charges documents")
 
 
 def nearest(cents):
@@ -33,6 +60,10 @@ def nearest(cents):
 
 def cents(value):
     return int(Fraction(str(value).replace(",", "")) * 100)
+
+
+def written(amount):
+    return f"{'-' if amount < 0 else ''}{abs(amount) // 100:,}.{abs(amount) % 100:02}"
 
 
 def add_up(rows):
@@ -48,36 +79,42 @@ def share_out(amount, weights):
     return shares
 
 
-def exact_tax(line, amount):
-    rate = RATES[line["category"]]
-    return amount * Fraction(rate) / (1 + rate if line["includes_tax"] else 1)
+def percent_on(day, country, category):
+    """Returns None for a line that's exempt."""
+    if category == "exempt":
+        return None
+    history = RATES[country][category]
+    return history[max(start for start in history if start <= day)]
 
 
-def figures(line, left, units):
-    amount = nearest(Fraction(left * units, line["quantity"]))
-    tax = nearest(exact_tax(line, amount))
-    net = amount - tax if line["includes_tax"] else amount
-    return [cents(line["unit_price"]) * units - amount, net, tax, net + tax]
+def exact_tax(charge, amount):
+    rate = Fraction(charge.percent or 0) / 100
+    return amount * rate / (1 + rate if charge.includes_tax else 1)
 
 
-def random_case():
-    """Returns an invoice, each document's rows, and the steps at which the routines disagree."""
-    top = rng.choice([5, 300, 100_000, 10**12])
-    lines = [
-        {
-            "description": "Item",
-            "category": rng.choice(list(RATES)),
-            "unit_price": rng.randint(0, top) / 100,
-            "quantity": rng.randint(1, 7),
-            "includes_tax": rng.random() < 0.4,
-        }
-        for _ in range(rng.randint(1, 8))
-    ]
-    left = [cents(line["unit_price"]) * line["quantity"] for line in lines]
+def exact_part(charge, units):
+    return Fraction(charge.amount * units, charge.quantity)
 
-    discounts, suspects = [], set()
-    for number in range(1, rng.randint(1, 5)):
-        excludes = [n for n in range(1, len(lines) + 1) if rng.random() < 0.25]
+
+def figures(charge, units):
+    amount = nearest(exact_part(charge, units))
+    tax = nearest(exact_tax(charge, amount))
+    net = amount - tax if charge.includes_tax else amount
+    return [charge.unit_price * units - amount, net, tax, net + tax]
+
+
+def random_day(country):
+    """Returns a day that has rates, and most often one on which they change, or the day before."""
+    starts = [date.fromisoformat(start) for start in RATES[country]["standard"]]
+    return max(starts[0], rng.choice(starts) + timedelta(rng.choice([-1, 0, rng.randint(1, 6000)])))
+
+
+def random_discounts(left):
+    """Returns discounts for lines that stand at `left`, and how each is spread."""
+    discounts, spreads = [], []
+    for name in ["Trade", "Voucher", "Sale", "Loyalty"][: rng.randint(0, 4)]:
+        excludes = [n for n in range(1, len(left) + 1) if rng.random() < 0.25]
+        rng.shuffle(excludes)
         weights = [0 if n in excludes else amount for n, amount in enumerate(left, 1)]
         if rng.random() < 0.5:
             off = {"percent": rng.choice([0, 5, 10, 12.5, 33.3333, 50, 100])}
@@ -85,34 +122,122 @@ def random_case():
         else:
             amount = rng.choice([rng.randint(0, sum(weights))] * 5 + [sum(weights)])
             off = {"amount": amount / 100}
-        discounts.append({"name": "Offer", "off": off, "excludes": excludes})
+        discounts.append({"name": name, "off": off, "excludes": excludes})
 
         shares = share_out(amount, weights)
         old_amount, old_shares = billing.spread({**off, "excludes": excludes}, [each / 100 for each in left])
-        if [cents(each) for each in [old_amount, *old_shares]] != [amount, *shares]:
-            suspects.add(f"Discount {number}, Offer")
         left = [before - share for before, share in zip(left, shares)]
+        spreads.append(Spread(amount, weights, shares, left, cents(old_amount), [cents(each) for each in old_shares]))
+    return discounts, spreads
 
-    # Every unit comes back, in a random order and in notes of random sizes.
-    documents = [[figures(line, amount, line["quantity"]) for line, amount in zip(lines, left)]]
-    notes, returned = [], [0] * len(lines)
-    while unreturned := [at for at, line in enumerate(lines) if returned[at] < line["quantity"]]:
+
+def random_notes(charges, day):
+    """Returns notes of random sizes that credit every unit in a random order, and each one's rows."""
+    notes, documents, returned = [], [], [0] * len(charges)
+    while unreturned := [at for at, charge in enumerate(charges) if returned[at] < charge.quantity]:
         if not notes or rng.random() < 0.5:
-            notes.append({"number": f"CN-{len(notes)}", "date": "2026-04-01", "items": []})
+            day += timedelta(rng.choice([0, 1, 200]))
+            notes.append({"number": f"CN-{len(notes)}", "date": str(day), "items": []})
             documents.append([])
         at = rng.choice(unreturned)
-        units = rng.randint(1, lines[at]["quantity"] - returned[at])
-        before, after = (figures(lines[at], left[at], returned[at] + more) for more in (0, units))
+        units = rng.randint(1, charges[at].quantity - returned[at])
+        before, after = (figures(charges[at], returned[at] + more) for more in (0, units))
         notes[-1]["items"].append({"line": at + 1, "quantity": units})
-        documents[-1].append([a - b for a, b in zip(after, before)])
+        documents[-1].append(Row(at, units, returned[at], [a - b for a, b in zip(after, before)]))
         returned[at] += units
+    return notes, documents
 
-    # On the invoice itself, the routines can only disagree on tax of exactly half a cent.
-    if any(exact_tax(line, amount) % 1 == HALF for line, amount in zip(lines, left)):
-        suspects.add("Tax")
 
-    header = {"number": "INV", "customer": "Ann", "date": "2026-03-02", "country": "GB", "currency": "GBP"}
-    return {**header, "lines": lines, "discounts": discounts, "credit_notes": notes}, documents, suspects
+def random_case():
+    country = rng.choice(list(RATES))
+    day = random_day(country)
+    top = rng.choice([5, 300, 100_000, 10**12])
+    lines = [
+        {
+            "description": f"Item {letter}",
+            "category": rng.choice([*RATES[country], "exempt"]),
+            "unit_price": rng.randint(0, top) / 100,
+            "quantity": rng.randint(1, 7),
+            "includes_tax": rng.random() < 0.4,
+        }
+        for letter in "ABCDEFGH"[: rng.randint(1, 8)]
+    ]
+    listed = [cents(line["unit_price"]) * line["quantity"] for line in lines]
+    discounts, spreads = random_discounts(listed)
+    charges = [
+        Charge(
+            line["description"],
+            cents(line["unit_price"]),
+            line["quantity"],
+            percent_on(str(day), country, line["category"]),
+            line["includes_tax"],
+            amount,
+        )
+        for line, amount in zip(lines, spreads[-1].left if spreads else listed)
+    ]
+    charged = [Row(at, charge.quantity, 0, figures(charge, charge.quantity)) for at, charge in enumerate(charges)]
+    notes, credited = random_notes(charges, day)
+    seen["a change of rate"] += len({percent_on(str(on), country, "standard") for on in (day, notes[-1]["date"])}) > 1
+
+    header = {"number": "INV", "customer": "Ann", "date": str(day), "country": country, "currency": "EUR"}
+    invoice = {**header, "lines": lines, "discounts": discounts, "credit_notes": notes}
+    return Case(invoice, spreads, charges, [charged, *credited])
+
+
+def suspects(case):
+    """Returns the steps at which the routines disagree on the invoice itself."""
+    steps = {"Adding up"}
+    for number, (discount, spread) in enumerate(zip(case.invoice["discounts"], case.spreads), 1):
+        if (spread.old_amount, spread.old_shares) != (spread.amount, spread.shares):
+            steps.add(f"Discount {number}, {discount['name']}")
+
+    # They can only disagree on tax of exactly half a cent.
+    if any(exact_tax(charge, charge.amount) % 1 == HALF for charge in case.charges):
+        steps.add("Tax")
+    return steps
+
+
+def rate_name(charge):
+    return "exempt" if charge.percent is None else f"{charge.percent}%"
+
+
+def heading(invoice, at):
+    """`at` is 0 for the invoice, and counts its credit notes from 1."""
+    if at == 0:
+        return [["=== Invoice INV ==="], [f"Ann, {invoice['date']}, in EUR"]]
+    note = invoice["credit_notes"][at - 1]
+    return [[f"=== Credit note {note['number']} ==="], [f"Ann, {note['date']}, in EUR, against invoice INV"]]
+
+
+def rows_table(case, rows):
+    table = [["Line", "Item", "Qty", "Price", "Rate", "Discount", "Net", "Tax", "Total"]]
+    for row in rows:
+        charge = case.charges[row.index]
+        rate = ("incl. " if charge.includes_tax else "") + rate_name(charge)
+        item = [str(row.index + 1), charge.description, str(row.units), written(charge.unit_price), rate]
+        table.append([*item, *map(written, row.figures)])
+    return [*table, ["Totals", *map(written, add_up(row.figures for row in rows))]]
+
+
+def discounts_table(case):
+    table = [["Discount", "On", "Off"]]
+    for number, (discount, spread) in enumerate(zip(case.invoice["discounts"], case.spreads), 1):
+        terms = f"{number}. {discount['name']}"
+        if "percent" in discount["off"]:
+            terms += f", {discount['off']['percent']}%"
+        if excludes := sorted(discount["excludes"]):
+            terms += f", not on {'lines' if excludes[1:] else 'line'} {', '.join(map(str, excludes))}"
+        table.append([terms, written(sum(spread.weights)), written(spread.amount)])
+    return table
+
+
+def rates_table(case, rows):
+    table = [["Rate", "Net", "Tax"]]
+    rates = [rate_name(case.charges[row.index]) for row in rows]
+    for rate in dict.fromkeys(rates):
+        _, net, tax, _ = add_up(row.figures for row, own in zip(rows, rates) if own == rate)
+        table.append([rate, written(net), written(tax)])
+    return table
 
 
 def old_documents(invoice):
@@ -136,8 +261,8 @@ def read_trails(text):
         assert "Every figure is the same" in text
         return []
 
-    heading, *rows = table.splitlines()
-    ends = [heading.index(name) + len(name) for name in ["Discount", "Net", "Tax", "Total"]]
+    titles, *rows = table.splitlines()
+    ends = [titles.index(name) + len(name) for name in ["Discount", "Net", "Tax", "Total"]]
     trails = []
     for row in rows:
         label = re.match(r" *(.*?)  ", row)
@@ -148,17 +273,26 @@ def read_trails(text):
     return trails
 
 
-def check_document(text, expected, old, allowed_steps):
-    table = text.split("\n\n")[1].splitlines()[1:]
-    printed = [[cents(cell) for cell in row.split()[-4:]] for row in table]
-    assert printed == [*expected, add_up(expected)]
+def read_cells(section):
+    return [re.split(r"  +", row.strip()) for row in section.splitlines()]
 
+
+def check_document(text, case, at, old, allowed_steps):
+    rows = case.documents[at]
+    tables = [heading(case.invoice, at), rows_table(case, rows), rates_table(case, rows)]
+    if at == 0 and case.spreads:
+        tables.insert(2, discounts_table(case))
+    sections = text.strip().split("\n\n")
+    assert [read_cells(section) for section in sections[: len(tables)]] == tables
+
+    table = sections[1].splitlines()[1:]
+    printed = [[cents(cell) for cell in row.split()[-4:]] for row in table]
     explained = []
     for (label, start), *moves, (_, end) in read_trails(text):
         steps = [step for step, _ in moves]
         assert add_up([start, *(change for _, change in moves)]) == end
         assert len(set(steps)) == len(steps) and set(steps) <= allowed_steps
-        steps_seen.update(step.split()[0] for step in steps)
+        seen.update(step.split()[0] for step in steps)
         if start != end:
             explained.append((label, start, end))
 
@@ -168,22 +302,23 @@ def check_document(text, expected, old, allowed_steps):
     return printed[-1]
 
 
-cases = [random_case() for _ in range(1500)]
-for at, (invoice, _, _) in enumerate(cases):
-    Path(f"{at}.json").write_text(json.dumps(invoice))
+cases = [random_case() for _ in range(2500)]
+for at, case in enumerate(cases):
+    Path(f"{at}.json").write_text(json.dumps(case.invoice))
 command = [os.environ["PROGRAM"], *(f"{at}.json" for at in range(len(cases)))]
 output = subprocess.run(command, stdout=subprocess.PIPE, text=True, check=True).stdout
 
-for text, (invoice, documents, suspects) in zip(output.split("=== Invoice")[1:], cases, strict=True):
+for text, case in zip(re.split(r"\n(?==== Invoice)", output), cases, strict=True):
     try:
-        allowed = suspects | {"Adding up"}
+        allowed = suspects(case)
         totals = []
-        for part, rows, old in zip(text.split("=== Credit note"), documents, old_documents(invoice), strict=True):
-            totals.append(check_document(part, rows, old, allowed))
+        parts = re.split(r"\n(?==== Credit note)", text)
+        for at, (part, old) in enumerate(zip(parts, old_documents(case.invoice), strict=True)):
+            totals.append(check_document(part, case, at, old, allowed))
             allowed |= {"Part returned", "Tax"}
         assert add_up(totals[1:]) == totals[0]
     except AssertionError:
-        print(json.dumps(invoice), text, sep="\n")
+        print(json.dumps(case.invoice), text, sep="\n")
         raise
 
-assert all(steps_seen[step] > 100 for step in ["Discount", "Part", "Adding", "Tax"]), steps_seen
+assert all(seen[kind] > 100 for kind in ["Discount", "Part", "Adding", "Tax", "a change of rate"]), seen
