@@ -2,7 +2,8 @@
 """Runs the built program on random invoices, and checks what it prints.
 
 The corrected figures are compared with a plain model in exact fractions, and the old ones with the
-older module, called directly. Each step's pennies are checked against what that step could cause.
+older module, called directly. The model works out each step's pennies and its reason. Apart from
+that, a step may only be named if it could have caused a difference.
 """
 
 import json
@@ -14,6 +15,7 @@ import sys
 from collections import Counter, namedtuple
 from datetime import date, timedelta
 from fractions import Fraction
+from itertools import pairwise
 from math import floor
 from pathlib import Path
 
@@ -184,12 +186,16 @@ def random_case():
     return Case(invoice, spreads, charges, [charged, *credited])
 
 
+def step_name(case, step):
+    return f"Discount {step + 1}, {case.invoice['discounts'][step]['name']}" if isinstance(step, int) else step
+
+
 def suspects(case):
     """Returns the steps at which the routines disagree on the invoice itself."""
     steps = {"Adding up"}
-    for number, (discount, spread) in enumerate(zip(case.invoice["discounts"], case.spreads), 1):
+    for index, spread in enumerate(case.spreads):
         if (spread.old_amount, spread.old_shares) != (spread.amount, spread.shares):
-            steps.add(f"Discount {number}, {discount['name']}")
+            steps.add(step_name(case, index))
 
     # They can only disagree on tax of exactly half a cent.
     if any(exact_tax(charge, charge.amount) % 1 == HALF for charge in case.charges):
@@ -240,22 +246,125 @@ def rates_table(case, rows):
     return table
 
 
-def old_documents(invoice):
-    priced = billing.price(
-        {
-            **invoice,
-            "date": date.fromisoformat(invoice["date"]),
-            "discounts": [{**each["off"], "excludes": each["excludes"]} for each in invoice["discounts"]],
-            "credit_notes": [
-                [(item["line"], item["quantity"]) for item in note["items"]] for note in invoice["credit_notes"]
-            ],
-        }
-    )
-    return [[[cents(figure) for figure in row] for row in rows] for rows in priced]
+def old_invoice(invoice):
+    return {
+        **invoice,
+        "date": date.fromisoformat(invoice["date"]),
+        "discounts": [{**each["off"], "excludes": each["excludes"]} for each in invoice["discounts"]],
+        "credit_notes": [
+            [(item["line"], item["quantity"]) for item in note["items"]] for note in invoice["credit_notes"]
+        ],
+    }
+
+
+def in_cents(rows):
+    return [[cents(figure) for figure in row] for row in rows]
+
+
+def stages(case):
+    """Returns each document's figures by the last step that's done the new way, starting from "old".
+
+    A discount's step is its index. The figures are those of the rows, and then the totals.
+    """
+    old = old_invoice(case.invoice)
+    staged = [{"old": in_cents(rows)} for rows in billing.price(old)]
+
+    given = 0.0
+    for index, spread in enumerate(case.spreads):
+        given += spread.amount / 100
+        rest = billing.apply_discounts(old["discounts"][index + 1 :], [each / 100 for each in spread.left], given)
+        for by_step, rows in zip(staged, billing.documents(old, *rest), strict=True):
+            by_step[index] = in_cents(rows)
+
+    for by_step, rows, items in zip(staged[1:], case.documents[1:], old["credit_notes"], strict=True):
+        parts = [(case.charges[row.index].unit_price * row.units - row.figures[0]) / 100 for row in rows]
+        by_step["Part returned"] = in_cents(billing.figures(old, items, parts))
+
+    for by_step, rows in zip(staged, case.documents, strict=True):
+        *so_far, _ = list(by_step.values())[-1]
+        corrected = [row.figures for row in rows]
+        by_step["Adding up"] = [*so_far, add_up(so_far)]
+        by_step["Tax"] = [*corrected, add_up(corrected)]
+    return staged
+
+
+def exactly(amount):
+    """Writes cents as money with up to four places, and with dots if there are more."""
+    more = amount % 1 * 100
+    digits = f"{floor(more):02}"
+    return written(floor(amount)) + (digits + "..." if more % 1 else digits.rstrip("0"))
+
+
+def rounding(amount):
+    return exactly(amount) + (f": {written(nearest(amount))}" if amount % 1 else "")
+
+
+def share_reason(spread, index):
+    share, old_share = spread.shares[index], spread.old_shares[index]
+    if share == old_share:
+        seen["a knock-on"] += 1
+        assert spread.shares != spread.old_shares
+        return "other lines' shares changed, which shifts a later discount"
+
+    exact = Fraction(spread.amount * spread.weights[index], sum(spread.weights))
+    outcome = f"{written(share)} with {'a' if share > exact else 'no'} spare cent, not {written(old_share)}"
+    return f"its share of {written(spread.amount)} is {exactly(exact)}: {outcome}"
+
+
+def row_reason(case, row, step):
+    if isinstance(step, int):
+        return share_reason(case.spreads[step], row.index)
+
+    charge, units = case.charges[row.index], row.earlier + row.units
+    if step == "Part returned":
+        working = f"{units}/{charge.quantity} of {written(charge.amount)} is {rounding(exact_part(charge, units))}"
+        credited = nearest(exact_part(charge, row.earlier))
+    else:
+        amount = nearest(exact_part(charge, units))
+        relation = "included in" if charge.includes_tax else "of"
+        working = f"{charge.percent}% {relation} {written(amount)} is {rounding(exact_tax(charge, amount))}"
+        _, _, credited, _ = figures(charge, row.earlier)
+    return working + (f", less {written(credited)} credited before" if row.earlier else "")
+
+
+def totals_reason(case, step):
+    if step == "Adding up":
+        return "the totals are the sum of the rounded lines"
+    if isinstance(step, int) and (spread := case.spreads[step]).amount != spread.old_amount:
+        seen["a percentage"] += 1
+        percent, base = case.invoice["discounts"][step]["off"]["percent"], sum(spread.weights)
+        outcome = f"{written(spread.amount)} off, not {written(spread.old_amount)}"
+        return f"{percent}% of {written(base)} is {exactly(base * Fraction(str(percent)) / 100)}: {outcome}"
+    return "follows from the lines"
+
+
+def trails(case, rows, by_step):
+    """Returns the account's blocks: one for each row that any step moves, and one for the totals."""
+    blocks = []
+    for at, row in enumerate([*rows, None]):
+        moves = []
+        for (_, before), (step, after) in pairwise(by_step.items()):
+            if after[at] != before[at]:
+                reason = row_reason(case, row, step) if row else totals_reason(case, step)
+                moves.append((step_name(case, step), [a - b for a, b in zip(after[at], before[at])], reason))
+        if moves:
+            name = f"Line {row.index + 1}" if row else "Totals"
+            start, end = (f"{name}, old", by_step["old"][at], ""), (f"{name}, corrected", by_step["Tax"][at], "")
+            blocks.append([start, *moves, end])
+    return blocks
+
+
+def old_gaps(old):
+    *rows, totals = old
+    return [
+        f"The old lines' {name} came to {written(added)}, not {written(total)}."
+        for name, added, total in zip(["discounts", "net amounts", "taxes", "totals"], add_up(rows), totals)
+        if added != total
+    ]
 
 
 def read_trails(text):
-    """Returns the account's blocks, each as its labeled rows of figures."""
+    """Returns the account's blocks, each as its rows of a label, figures and a reason."""
     table = next((part for part in text.split("\n\n") if part.startswith("Where the pennies")), None)
     if table is None:
         assert "Every figure is the same" in text
@@ -263,34 +372,39 @@ def read_trails(text):
 
     titles, *rows = table.splitlines()
     ends = [titles.index(name) + len(name) for name in ["Discount", "Net", "Tax", "Total"]]
-    trails = []
+    blocks = []
     for row in rows:
         label = re.match(r" *(.*?)  ", row)
         starts = [label.end(), *ends]
         if label[1].endswith(", old"):
-            trails.append([])
-        trails[-1].append((label[1], [cents(row[a:b].strip() or 0) for a, b in zip(starts, ends)]))
-    return trails
+            blocks.append([])
+        amounts = [cents(row[a:b].strip() or 0) for a, b in zip(starts, ends)]
+        blocks[-1].append((label[1], amounts, row[ends[-1] :].strip()))
+    return blocks
 
 
 def read_cells(section):
     return [re.split(r"  +", row.strip()) for row in section.splitlines()]
 
 
-def check_document(text, case, at, old, allowed_steps):
-    rows = case.documents[at]
+def check_document(text, case, at, by_step, allowed_steps):
+    rows, old = case.documents[at], by_step["old"]
     tables = [heading(case.invoice, at), rows_table(case, rows), rates_table(case, rows)]
     if at == 0 and case.spreads:
         tables.insert(2, discounts_table(case))
     sections = text.strip().split("\n\n")
     assert [read_cells(section) for section in sections[: len(tables)]] == tables
+    blocks = read_trails(text)
+    assert blocks == trails(case, rows, by_step)
+    assert "\n".join(sections[len(tables) + 1 :]).splitlines() == old_gaps(old)
 
+    # The rest doesn't rely on the model's stages, which share their idea with the program's.
     table = sections[1].splitlines()[1:]
     printed = [[cents(cell) for cell in row.split()[-4:]] for row in table]
     explained = []
-    for (label, start), *moves, (_, end) in read_trails(text):
-        steps = [step for step, _ in moves]
-        assert add_up([start, *(change for _, change in moves)]) == end
+    for (label, start, _), *moves, (_, end, _) in blocks:
+        steps = [step for step, _, _ in moves]
+        assert add_up([start, *(change for _, change, _ in moves)]) == end
         assert len(set(steps)) == len(steps) and set(steps) <= allowed_steps
         seen.update(step.split()[0] for step in steps)
         if start != end:
@@ -313,8 +427,8 @@ for text, case in zip(re.split(r"\n(?==== Invoice)", output), cases, strict=True
         allowed = suspects(case)
         totals = []
         parts = re.split(r"\n(?==== Credit note)", text)
-        for at, (part, old) in enumerate(zip(parts, old_documents(case.invoice), strict=True)):
-            totals.append(check_document(part, case, at, old, allowed))
+        for at, (part, by_step) in enumerate(zip(parts, stages(case), strict=True)):
+            totals.append(check_document(part, case, at, by_step, allowed))
             allowed |= {"Part returned", "Tax"}
         assert add_up(totals[1:]) == totals[0]
     except AssertionError:
@@ -322,3 +436,4 @@ for text, case in zip(re.split(r"\n(?==== Invoice)", output), cases, strict=True
         raise
 
 assert all(seen[kind] > 100 for kind in ["Discount", "Part", "Adding", "Tax", "a change of rate"]), seen
+assert all(seen[kind] > 20 for kind in ["a knock-on", "a percentage"]), seen
