@@ -22,7 +22,7 @@ pub fn Explainer.text(self, document: Document, account: Account) -> Text {
     cells.append(@trail_cells("Line {row.line}", trail, step => @row_reason(row, step)))
   }
 
-  cells.append(@trail_cells("Totals", account.totals, step => @totals_reason(step)))
+  cells.append(@trail_cells("Totals", account.totals, step => @totals_reason(account, step)))
   if cells.is_empty() { return "Every figure is the same as the old one.\n" }
 
   cells.insert(0, ["Where the pennies went", "Discount", "Net", "Tax", "Total", "Why"])
@@ -87,7 +87,7 @@ fn Explainer.row_reason(self, row: Row, step: Step) -> Text {
   }
 }
 
-fn Explainer.totals_reason(self, step: Step) -> Text {
+fn Explainer.totals_reason(self, account: Account, step: Step) -> Text {
   if step is :adding_up { return "the totals are the sum of the rounded lines" }
   if step is :discount(index) and @invoice.discounts[index].off is :percent(percent) {
     spread = @bill.spreads[index]
@@ -99,7 +99,12 @@ fn Explainer.totals_reason(self, step: Step) -> Text {
     }
   }
 
-  "follows from the lines"
+  if account.rows.any(trail => trail.moves.any(move => move.step == step)) {
+    return "follows from the lines"
+  }
+
+  // A later percentage took up the difference on the lines, and so was of a different size.
+  "the lines' shares changed, which shifts a later discount"
 }
 
 fn Explainer.share_reason(self, index: Int, line: Int) -> Text {

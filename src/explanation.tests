@@ -33,6 +33,16 @@ test "an excluded line isn't said to have had a share" {
   )
 }
 
+test "totals aren't said to follow from lines that didn't move" {
+  // The old shares of 10.00 leave 20.01, and the second discount then takes all of that.
+  offers = [offer(:amount(10)), offer(:percent(100))]
+  expect explained(invoice_of([line(10), line(10), line(10)], offers)).lines()[1..4] == [
+    "Totals, old 30.01 -0.01 0.00 -0.01",
+    "Discount 1, Offer -0.01 +0.01 +0.01 the lines' shares changed, which shifts a later discount",
+    "Totals, corrected 30.00 0.00 0.00 0.00",
+  ]
+}
+
 test "totals that were rounded on their own" {
   expect explained(invoice_of([line(0.12), line(0.12), line(0.12)])) == """
     Where the pennies went Discount Net Tax Total Why

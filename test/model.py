@@ -327,7 +327,7 @@ def row_reason(case, row, step):
     return working + (f", less {written(credited)} credited before" if row.earlier else "")
 
 
-def totals_reason(case, step):
+def totals_reason(case, step, moved_rows):
     if step == "Adding up":
         return "the totals are the sum of the rounded lines"
     if isinstance(step, int) and (spread := case.spreads[step]).amount != spread.old_amount:
@@ -335,7 +335,12 @@ def totals_reason(case, step):
         percent, base = case.invoice["discounts"][step]["off"]["percent"], sum(spread.weights)
         outcome = f"{written(spread.amount)} off, not {written(spread.old_amount)}"
         return f"{percent}% of {written(base)} is {exactly(base * Fraction(str(percent)) / 100)}: {outcome}"
-    return "follows from the lines"
+    if moved_rows:
+        return "follows from the lines"
+
+    seen["only the totals"] += 1
+    assert spread.shares != spread.old_shares and case.spreads[step + 1 :]
+    return "the lines' shares changed, which shifts a later discount"
 
 
 def trails(case, rows, by_step):
@@ -345,7 +350,7 @@ def trails(case, rows, by_step):
         moves = []
         for (_, before), (step, after) in pairwise(by_step.items()):
             if after[at] != before[at]:
-                reason = row_reason(case, row, step) if row else totals_reason(case, step)
+                reason = row_reason(case, row, step) if row else totals_reason(case, step, after[:-1] != before[:-1])
                 moves.append((step_name(case, step), [a - b for a, b in zip(after[at], before[at])], reason))
         if moves:
             name = f"Line {row.index + 1}" if row else "Totals"
@@ -436,4 +441,4 @@ for text, case in zip(re.split(r"\n(?==== Invoice)", output), cases, strict=True
         raise
 
 assert all(seen[kind] > 100 for kind in ["Discount", "Part", "Adding", "Tax", "a change of rate"]), seen
-assert all(seen[kind] > 20 for kind in ["a knock-on", "a percentage"]), seen
+assert all(seen[kind] > 20 for kind in ["a knock-on", "a percentage", "only the totals"]), seen
