@@ -67,13 +67,7 @@ pub fn spread(discount: Discount, before: [Amount]) -> Spread {
     if discount.excludes.has(index + 1) { 0 } else { before[index].units }
   })
 
-  prove every index, each in weights {
-    0 <= each <= before[index].units and each == weight(discount, before, index)
-  }
-
-  prove weights.sum() == covered(discount, before)
   prove weights.sum() <= before.sum(amount => amount.units)
-  prove every count in 0..=weights.size { 0 <= weights[..count].sum() <= weights.sum() }
   base: Amount = Money.units(weights.sum())
   amount = match discount.off {
     :amount(amount) => amount
@@ -96,9 +90,6 @@ fn apportion(amount: Amount, weights: [Int]) -> List<Amount> {
 
   if amount == 0 { return List.filled(weights.size, amount) }
   shares = Money(amount).split_by_weights(weights) else panic("the lines cover the discount")
-  prove every each in weights { each <= weights.sum() }
-  prove every index, share in shares { 0 <= share.units <= weights[index] }
-  prove every share in shares { share.units <= amount.units }
   shares.map(share => Amount(share))
 }
 

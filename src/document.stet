@@ -61,8 +61,6 @@ pub spec fn column_sum(rows: [Row], column: Column) -> Int {
 pub proof fn totals_are_column_sums(document: Document) {
   claim every column: Column {
     cents(document.totals, column) == column_sum(document.rows, column)
-  } by {
-    cases column
   }
 }
 
