@@ -1,5 +1,7 @@
 // Prices credit notes. A credit is what all of a line's returned units come to, less what has been
 // credited for the line already, so rounding never builds up from one note to the next.
+part proofs/credits
+
 import ./bill { Bill, Charge, more_units_cost_more }
 import ./document { Column, Document, Figures, Row, cents, column_sum, totals_are_column_sums }
 import ./invoice { CreditNote, Item }
@@ -204,20 +206,6 @@ pub proof fn credits_are_in_proportion(bill: Bill, notes: [CreditNote]) {
   }
 }
 
-proof fn row_is_in_proportion(row: Row, item: Item, earlier: Int, charges: [Charge]) {
-  require credits_item(row, item, earlier, charges)
-
-  claim is_in_proportion(row, charges)
-
-  charge = charges[row.line - 1]
-  before = charge.for_units(row.earlier)
-  after = charge.for_units(row.earlier + row.quantity)
-  prove cents(row.figures, :discount) == after.discount.units - before.discount.units
-  prove cents(row.figures, :net) == after.net.units - before.net.units
-  prove cents(row.figures, :tax) == after.tax.units - before.tax.units
-  prove cents(row.figures, :total) == after.total.units - before.total.units
-}
-
 // A note that was pasted twice would otherwise be paid twice.
 fn check_numbers(notes: [CreditNote]) {
   claim succeeds == has_distinct_numbers(notes)
@@ -230,65 +218,6 @@ fn check_numbers(notes: [CreditNote]) {
 
     if seen.has(note.number) { fail Problem.repeated(note.number) }
     seen.add(note.number)
-  }
-}
-
-// Says that each row has the figures for as many units of its line as have been returned.
-spec fn is_tally(returned: [Row], charges: [Charge]) -> Bool {
-  returned.size == charges.size and every index, row in returned {
-    row.line == index + 1
-      and row.earlier == 0
-      and 0 <= row.quantity <= charges[index].quantity
-      and row.figures == charges[index].for_units(row.quantity)
-  }
-}
-
-proof fn tally_is_within_bill(returned: [Row], bill: Bill) {
-  require is_tally(returned, bill.charges)
-
-  claim every index in 0..returned.size, column: Column {
-    0 <= cents(returned[index].figures, column) <= cents(bill.document.rows[index].figures, column)
-  } by {
-    more_units_cost_more(bill.charges[index], 0, returned[index].quantity)
-    more_units_cost_more(
-      bill.charges[index],
-      returned[index].quantity,
-      bill.charges[index].quantity,
-    )
-  }
-
-  claim every column: Column {
-    0 <= column_sum(returned, column) <= cents(bill.document.totals, column)
-  }
-
-  totals_are_column_sums(bill.document)
-}
-
-// Says that a tally has grown by just these items, which were priced as `document`.
-spec fn has_grown(before: [Row], after: [Row], items: [Item], document: Document) -> Bool {
-  after.size == before.size
-    and (every index, row in after {
-      row.quantity == before[index].quantity + units_on(items, index + 1)
-    })
-    and (every index in 0..after.size, column: Column {
-      cents(after[index].figures, column)
-        == cents(before[index].figures, column) + credit_on(document.rows, index + 1, column)
-    })
-    and every column: Column {
-      column_sum(after, column) == column_sum(before, column) + cents(document.totals, column)
-    }
-}
-
-// The same as `credits_items`, with a tally in place of the earlier notes.
-spec fn follows_tally(rows: [Row], items: [Item], tally: [Row], charges: [Charge]) -> Bool {
-  rows.size == items.size and every at, item in items {
-    1 <= item.line <= tally.size
-      and credits_item(
-        rows[at],
-        item,
-        tally[item.line - 1].quantity + units_on(items[..at], item.line),
-        charges,
-      )
   }
 }
 
@@ -329,9 +258,11 @@ fn price(note: CreditNote, bill: Bill, edit returned: List<Row>) -> Document {
     units = before.quantity + item.quantity
     after = Row { line: item.line, quantity: units, figures: charge.for_units(units) }
     proof more_units_cost_more(charge, before.quantity, units)
+    figures = after.figures.minus(before.figures)
+
+    // The note's totals stay within the invoice's, so they can't overflow.
     proof tally_is_within_bill(old returned, bill)
     proof tally_is_within_bill(returned.with_item_at(item.line - 1, after), bill)
-    figures = after.figures.minus(before.figures)
     prove every column: Column {
       cents(document.totals, column) + cents(figures, column) <= cents(bill.document.totals, column)
     }
