@@ -14,6 +14,9 @@
 5. Crediting every line, in any number of credit notes, returns exactly the amount and the tax that were charged.
 6. Credit notes never return more than was charged, and never charge the customer.
 7. Every penny of difference from the old figures is traced to one step.
+8. The summary by rate has the sum of the lines at each rate, and adds up to the document's totals.
+9. A credit note credits its own items, each less than a cent from its proportion of the line's price after discounts.
+10. Adding a credit note at the end never changes the earlier ones.
 
 ## Other rules
 - A discount comes off prices as they're listed: off the gross where a price includes tax, and off the net elsewhere.
@@ -22,6 +25,5 @@
 - The currency is only a label, and every currency has two decimal places.
 - An invoice is refused for an unknown field, a date in the year 0000, a line number that isn't on it, a credit note number that's listed twice, or a credit for more units than are left.
 - Nothing is printed for a file that's refused, and the other files are still done.
-- Adding a credit note at the end never changes the earlier ones.
 - A line whose steps cancel out is still shown in the account.
 - If the old figures for a document come to more than 10^16, as they can once an old line is below zero, the file is refused. `--documents-only` still prints it.

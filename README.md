@@ -47,20 +47,43 @@ Wherever an amount is rounded, it goes to the nearest cent, and a half goes up.
 To find the step behind a penny, `penny` has the older routine price the invoice again and again, with one more step done the new way each time. What changes between two runs belongs to that step. So if a penny of discount also moves the tax, both are traced to the discount.
 
 ## What's proved
-For every invoice that's accepted:
+The proofs start once an invoice has been read and its rates looked up. They stop at the figures, before those are laid out as text.
+
+**What's accepted**
+- An invoice is priced unless its prices are over the limit, a discount excludes a line that isn't there, or a fixed discount is more than its lines have left. Those are always refused.
+- Credit notes are priced if they have different numbers and credit only what was sold, and are refused otherwise.
+- Pricing either of them never panics or overflows.
+
+**Invoices**
 - The shares of each discount add up to it exactly, and the lines' discounts add up to the invoice's.
 - A line gets no share of a discount that excludes it. Every other share is less than a cent from its exact value, and no line goes below zero.
+- Python is asked for each line's rate by the invoice's country and date.
 - An invoice line's tax is right to the nearest cent for its rate, and an exempt line has none. Where a price includes tax, the line's total is that price less its discount.
-- The lines of every invoice and credit note add up to its totals, and net plus tax is the total.
+
+**Credit notes**
+- A note's rows are its own items, in their order. Adding notes at the end never changes the earlier ones.
+- A credit for part of a line is less than a cent from its exact proportion of the line's price after discounts. Its tax is less than a cent from the exact tax on that credit, at the rate that the invoice charged.
 - Once all of a line's units are credited, in any number of notes, so are exactly its discount, net amount, tax and total. Once every line is, the notes' totals add up to the invoice's.
-- Credit notes never return more of a line than was charged, and have no negative figure. They aren't refused if they have different numbers and credit only what was sold.
-- In an account, the old figures plus the steps' pennies are exactly the corrected figures.
+- Credit notes never return more of a line than was charged, and have no negative figure.
+
+**Both**
+- The lines add up to the totals, and net plus tax is the total.
+- The summary by rate has just the rates on the document. Each has the sum of its own lines, and together they add up to the totals.
+- Each account starts at the figures that Python gave for that document, and ends at its corrected ones. The steps' pennies are exactly the difference.
 
 ## What's only tested
-- That a penny is put down to the right step, and that each account starts from the right old figures.
-- Which line gets a spare cent, how a credit for part of a line is rounded, and which invoices are refused.
-- Reading the JSON, all of the Python, and the printed text, including the summary by rate and the reasons. The built program's figures are compared with an exact model on 2,500 random invoices.
+- Which step gets each penny, and the reason that's given.
+- Which line gets a spare cent.
+- Reading the JSON, and refusing a file that's malformed or has no tax rate.
+- All of the Python, including that it returns the right rates and old figures, and turning its rates into exact percentages.
+- The printed text, including that each figure is in the right cell.
 
-It's checked at run time that a rate from Python is from 0% to 100% with at most four decimal places, and that no sum overflows.
+[test/model.py](test/model.py) compares all that the built program prints with a model, on 2,500 random invoices in every country and on both sides of each change of rate. The model gets its old figures from legacy/billing.py too.
 
+## What's checked at run time
+- A rate from Python is from 0% to 100%, with at most four decimal places.
+- Python's old figures have as many rows as the document.
+- No sum in a summary or an account overflows.
+
+## Speed
 An invoice with 20,000 lines, 10 discounts and 6,000 credit notes takes about 11 seconds. The older routine runs again for each discount, so the time grows faster than their number does.
