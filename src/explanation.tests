@@ -43,6 +43,30 @@ test "totals aren't said to follow from lines that didn't move" {
   ]
 }
 
+test "totals aren't said to follow from lines whose tax didn't move" {
+  // Line 1's tax stays at 1.34, while the unrounded tax on all three goes from 4.026 to 4.024.
+  expect explained(invoice_of([line(10), line(10), line(10)], [offer(:amount(9.88))])).contains(
+    "Discount 1, Offer -0.01 -0.01 it shifts the old totals, which are rounded on their own"
+  )
+}
+
+test "a percentage that went up isn't the reason for totals that went down" {
+  prices: List<Amount> = [0.25, 1.75, 2.75]
+  lines = prices.map(price => line(price, category: "exempt"))
+  expect explained(invoice_of(lines, [offer(:percent(10)), offer(:percent(50))])).contains(
+    "Totals, old 2.62 2.13 0.00 2.13\nDiscount 1, Offer -0.01 +0.01 +0.01 follows from the lines"
+  )
+}
+
+test "a share that went up isn't the whole reason for a line that went down" {
+  lines = [line(1.25, category: "exempt"), line(3, category: "exempt")]
+  offers = [offer(:percent(10)), offer(:amount(1)), offer(:percent(50))]
+  expect explained(invoice_of(lines, offers)).contains(
+    "-0.01 +0.01 +0.01 its share of 0.43 is 0.1264...: 0.13 with a spare cent, not 0.12, "
+      + "and a later discount shifts too"
+  )
+}
+
 test "totals that were rounded on their own" {
   expect explained(invoice_of([line(0.12), line(0.12), line(0.12)])) == """
     Where the pennies went Discount Net Tax Total Why
