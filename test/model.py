@@ -3,7 +3,8 @@
 
 The corrected figures are compared with a plain model in exact fractions, and the old ones with the
 older module, called directly. The model works out each step's pennies and its reason. Apart from
-that, a step may only be named if it could have caused a difference.
+that, a step may only be named if it could have caused a difference, and each reason has to bear out
+the pennies that are printed beside it.
 """
 
 import json
@@ -392,6 +393,29 @@ def read_cells(section):
     return [re.split(r"  +", row.strip()) for row in section.splitlines()]
 
 
+def check_reasons(blocks, is_invoice, discount_count):
+    """Reads each reason as an accountant would, against nothing but the printed figures."""
+    line_moves = [move for block in blocks if block[0][0].startswith("Line") for move in block]
+    for (label, _, _), *moves, (_, end, _) in blocks:
+        for step, change, reason in moves:
+            lines = add_up([[0] * 4, *(each for other, each, _ in line_moves if other == step)])
+            if "a later discount" in reason:
+                holds = int(re.match(r"Discount (\d+)", step)[1]) < discount_count
+            elif reason == "follows from the lines":
+                holds = change == lines
+            elif "rounded on their own" in reason:
+                holds = change != lines and change[0] in (0, lines[0])
+            elif found := re.fullmatch(r".*: (\S+) .*, not (\S+)", reason):
+                # A credit for part of a line may get only part of the difference in its share.
+                part = Fraction(change[0], cents(found[1]) - cents(found[2]))
+                holds = part == 1 or (0 < part < 1 and not is_invoice and label.startswith("Line"))
+            elif found := re.fullmatch(r".*? ([\d,.]+)(?:, less (\S+) credited before)?", reason):
+                holds = cents(found[1]) - cents(found[2] or 0) in ([end[2]] if step == "Tax" else [end[1], end[3]])
+            else:
+                holds = step == "Adding up"
+            assert holds, (label, step, change, reason)
+
+
 def check_document(text, case, at, by_step, allowed_steps):
     rows, old = case.documents[at], by_step["old"]
     tables = [heading(case.invoice, at), rows_table(case, rows), rates_table(case, rows)]
@@ -403,7 +427,8 @@ def check_document(text, case, at, by_step, allowed_steps):
     assert blocks == trails(case, rows, by_step)
     assert "\n".join(sections[len(tables) + 1 :]).splitlines() == old_gaps(old)
 
-    # The rest doesn't rely on the model's stages, which share their idea with the program's.
+    # The rest doesn't rely on the model's stages and reasons, which share their idea with the program's.
+    check_reasons(blocks, at == 0, len(case.spreads))
     table = sections[1].splitlines()[1:]
     printed = [[cents(cell) for cell in row.split()[-4:]] for row in table]
     explained = []
