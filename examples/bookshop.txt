@@ -59,7 +59,7 @@ Line 2, old                 1.60   5.48   0.27   5.75
   Part returned            -0.01  +0.01         +0.01  1/2 of 11.51 is 5.755: 5.76
 Line 2, corrected           1.59   5.49   0.27   5.76
 Totals, old                 5.93  21.14   3.41  24.54
-  Part returned                          -0.01         follows from the lines
+  Part returned                          -0.01         it shifts the old totals, which are rounded on their own
 Totals, corrected           5.93  21.14   3.40  24.54
 
 The old lines' taxes came to 3.40, not 3.41.

@@ -36,6 +36,10 @@ fn Trail.move_to(edit self, step: Step, figures: Figures) {
   @end = figures
 }
 
+pub fn Trail.change_at(self, step: Step) -> Figures {
+  @moves.first_where(move => move.step == step)?.change else Figures {}
+}
+
 pub data Account { rows: List<Trail>, totals: Trail }
 
 pub spec fn starts_at(account: Account, original: Priced) -> Bool {

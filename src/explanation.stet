@@ -1,17 +1,17 @@
 // Lays out the account of a document's differences, with the working behind each step.
 import unicode
-import ./account { Account, Step, Trail, ends_at }
+import ./account { Account, Move, Step, Trail, ends_at }
 import ./bill { Bill, Charge }
+import ./comparison { Comparison }
 import ./discounts { left_after }
 import ./document { Document, Figures, Row, add_up }
 import ./invoice { Invoice }
-import ./legacy { OldSpread }
 import ./money { Amount, Money, fraction, hundred_percent, percent_text, written }
 import ./report { figure_cells }
 import ./tax { tax_on }
 
 // What the reasons for an invoice's differences, and its credit notes', are drawn from.
-pub data Explainer { invoice: read Invoice, bill: read Bill, old_spreads: [OldSpread] }
+pub data Explainer { invoice: read Invoice, bill: read Bill, compared: read Comparison }
 
 pub fn Explainer.text(self, document: Document, account: Account) -> Text {
   proved require ends_at(account, document)
@@ -19,10 +19,10 @@ pub fn Explainer.text(self, document: Document, account: Account) -> Text {
   var cells = List<List<Text>>()
   for index, trail in account.rows {
     row = document.rows[index]
-    cells.append(@trail_cells("Line {row.line}", trail, step => @row_reason(row, step)))
+    cells.append(@trail_cells("Line {row.line}", trail, move => @row_reason(row, move.step)))
   }
 
-  cells.append(@trail_cells("Totals", account.totals, step => @totals_reason(account, step)))
+  cells.append(@trail_cells("Totals", account.totals, move => @totals_reason(account, move)))
   if cells.is_empty() { return "Every figure is the same as the old one.\n" }
 
   cells.insert(0, ["Where the pennies went", "Discount", "Net", "Tax", "Total", "Why"])
@@ -33,14 +33,14 @@ fn Explainer.trail_cells(
   self,
   name: Str,
   trail: Trail,
-  reason: fn(Step) -> Text,
+  reason: fn(Move) -> Text,
 ) -> List<List<Text>> {
   if trail.moves.is_empty() { return [] }
 
   var cells: List<List<Text>> = [labeled("{name}, old", figure_cells(trail.start))]
   for move in trail.moves {
     changes = move.change.list().map(change => signed(change))
-    cells.push(labeled("  {@step_name(move.step)}", changes + [reason(move.step)]))
+    cells.push(labeled("  {@step_name(move.step)}", changes + [reason(move)]))
   }
 
   cells.push(labeled("{name}, corrected", figure_cells(trail.end)))
@@ -87,30 +87,35 @@ fn Explainer.row_reason(self, row: Row, step: Step) -> Text {
   }
 }
 
-fn Explainer.totals_reason(self, account: Account, step: Step) -> Text {
+fn Explainer.totals_reason(self, account: Account, move: Move) -> Text {
+  Move { step, change } = move
   if step is :adding_up { return "the totals are the sum of the rounded lines" }
   if step is :discount(index) and @invoice.discounts[index].off is :percent(percent) {
     spread = @bill.spreads[index]
-    old_amount = @old_spreads[index].amount
-    if spread.amount != old_amount {
+    old_amount = @compared.old_spreads[index].amount
+    if change.discount != 0 and change.discount == spread.amount - old_amount {
       return "{percent_text(percent)} of {written(spread.base)} is "
         + "{exactly(spread.base, percent.units, hundred_percent)}: "
         + "{written(spread.amount)} off, not {written(old_amount)}"
     }
   }
 
-  if account.rows.any(trail => trail.moves.any(move => move.step == step)) {
-    return "follows from the lines"
+  lines = add_up(account.rows.map(trail => trail.change_at(step)))
+  if change == lines { return "follows from the lines" }
+
+  // An invoice's old discount is the sum of its discounts' sizes, so one of those must have
+  // changed.
+  if change.discount != 0 and change.discount != lines.discount {
+    return "the lines' shares changed, which shifts a later discount"
   }
 
-  // A later percentage took up the difference on the lines, and so was of a different size.
-  "the lines' shares changed, which shifts a later discount"
+  "it shifts the old totals, which are rounded on their own"
 }
 
 fn Explainer.share_reason(self, index: Int, line: Int) -> Text {
   spread = @bill.spreads[index]
   share = spread.shares[line - 1]
-  old_share = @old_spreads[index].shares[line - 1]
+  old_share = @compared.old_spreads[index].shares[line - 1]
   if share == old_share {
     return "other lines' shares changed, which shifts a later discount"
   }
@@ -119,8 +124,11 @@ fn Explainer.share_reason(self, index: Int, line: Int) -> Text {
   exact = exactly(spread.amount, before.units, spread.base.units)
   rounded_down = spread.amount.mul_div(before.units, spread.base.units, :floor)
   spare = if share == rounded_down { "no spare cent" } else { "a spare cent" }
-  "its share of {written(spread.amount)} is {exact}: "
+  working = "its share of {written(spread.amount)} is {exact}: "
     + "{written(share)} with {spare}, not {written(old_share)}"
+
+  moved = @compared.invoice.rows[line - 1].change_at(:discount(index)).discount
+  if moved == share - old_share { working } else { "{working}, and a later discount shifts too" }
 }
 
 fn part_reason(charge: Charge, row: Row) -> Text {

@@ -1,13 +1,14 @@
 import ./comparison
 import ./credits
 import ./samples { invoice_of, line, notes_of, offer }
+import ./legacy
 
 // The account of the invoice's last document, with each run of spaces shortened to one.
 fn explained(invoice: Invoice) -> Text {
   bill = Bill(invoice, legacy.tax_rates(invoice))
   notes = credits.issue(bill, invoice.credit_notes)
   compared = comparison.compare(invoice, bill, notes)
-  explainer = Explainer { invoice, bill, old_spreads: compared.old_spreads }
+  explainer = Explainer { invoice, bill, compared }
   text = explainer.text(
     notes.last() else bill.document,
     compared.credit_notes.last() else compared.invoice,

@@ -41,7 +41,7 @@ fn corrected(source: [u8], documents_only: Bool) -> Text {
 
   if not documents_only {
     compared = comparison.compare(invoice, bill, notes)
-    explainer = Explainer { invoice, bill, old_spreads: compared.old_spreads }
+    explainer = Explainer { invoice, bill, compared }
     texts[0].add("\n{explainer.text(bill.document, compared.invoice)}")
     for index, note in notes {
       texts[index + 1].add("\n{explainer.text(note, compared.credit_notes[index])}")

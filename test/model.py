@@ -300,7 +300,8 @@ def rounding(amount):
     return exactly(amount) + (f": {written(nearest(amount))}" if amount % 1 else "")
 
 
-def share_reason(spread, index):
+def share_reason(spread, index, moved):
+    """`moved` is how far the step moves the line's discount on the invoice."""
     share, old_share = spread.shares[index], spread.old_shares[index]
     if share == old_share:
         seen["a knock-on"] += 1
@@ -309,12 +310,15 @@ def share_reason(spread, index):
 
     exact = Fraction(spread.amount * spread.weights[index], sum(spread.weights))
     outcome = f"{written(share)} with {'a' if share > exact else 'no'} spare cent, not {written(old_share)}"
+    if moved != share - old_share:
+        seen["a share and a knock-on"] += 1
+        outcome += ", and a later discount shifts too"
     return f"its share of {written(spread.amount)} is {exactly(exact)}: {outcome}"
 
 
-def row_reason(case, row, step):
+def row_reason(case, row, step, invoice_changes):
     if isinstance(step, int):
-        return share_reason(case.spreads[step], row.index)
+        return share_reason(case.spreads[step], row.index, invoice_changes[step][row.index][0])
 
     charge, units = case.charges[row.index], row.earlier + row.units
     if step == "Part returned":
@@ -328,31 +332,43 @@ def row_reason(case, row, step):
     return working + (f", less {written(credited)} credited before" if row.earlier else "")
 
 
-def totals_reason(case, step, moved_rows):
+def totals_reason(case, step, moved):
+    *lines, totals = moved
     if step == "Adding up":
         return "the totals are the sum of the rounded lines"
-    if isinstance(step, int) and (spread := case.spreads[step]).amount != spread.old_amount:
+    if isinstance(step, int) and 0 != totals[0] == (spread := case.spreads[step]).amount - spread.old_amount:
         seen["a percentage"] += 1
         percent, base = case.invoice["discounts"][step]["off"]["percent"], sum(spread.weights)
         outcome = f"{written(spread.amount)} off, not {written(spread.old_amount)}"
         return f"{percent}% of {written(base)} is {exactly(base * Fraction(str(percent)) / 100)}: {outcome}"
-    if moved_rows:
+    if totals == add_up(lines):
         return "follows from the lines"
+    if totals[0] in (0, add_up(lines)[0]):
+        seen["the totals' own rounding"] += 1
+        return "it shifts the old totals, which are rounded on their own"
 
-    seen["only the totals"] += 1
+    seen["a knock-on in the totals"] += 1
     assert spread.shares != spread.old_shares and case.spreads[step + 1 :]
     return "the lines' shares changed, which shifts a later discount"
 
 
-def trails(case, rows, by_step):
+def changes(by_step):
+    """Returns how far each step moves each row, and then the totals."""
+    return {
+        step: [[a - b for a, b in zip(new, old)] for new, old in zip(after, before)]
+        for (_, before), (step, after) in pairwise(by_step.items())
+    }
+
+
+def trails(case, rows, by_step, invoice_changes):
     """Returns the account's blocks: one for each row that any step moves, and one for the totals."""
     blocks = []
     for at, row in enumerate([*rows, None]):
         moves = []
-        for (_, before), (step, after) in pairwise(by_step.items()):
-            if after[at] != before[at]:
-                reason = row_reason(case, row, step) if row else totals_reason(case, step, after[:-1] != before[:-1])
-                moves.append((step_name(case, step), [a - b for a, b in zip(after[at], before[at])], reason))
+        for step, moved in changes(by_step).items():
+            if any(moved[at]):
+                reason = row_reason(case, row, step, invoice_changes) if row else totals_reason(case, step, moved)
+                moves.append((step_name(case, step), moved[at], reason))
         if moves:
             name = f"Line {row.index + 1}" if row else "Totals"
             start, end = (f"{name}, old", by_step["old"][at], ""), (f"{name}, corrected", by_step["Tax"][at], "")
@@ -416,15 +432,15 @@ def check_reasons(blocks, is_invoice, discount_count):
             assert holds, (label, step, change, reason)
 
 
-def check_document(text, case, at, by_step, allowed_steps):
-    rows, old = case.documents[at], by_step["old"]
+def check_document(text, case, at, staged, allowed_steps):
+    rows, old = case.documents[at], staged[at]["old"]
     tables = [heading(case.invoice, at), rows_table(case, rows), rates_table(case, rows)]
     if at == 0 and case.spreads:
         tables.insert(2, discounts_table(case))
     sections = text.strip().split("\n\n")
     assert [read_cells(section) for section in sections[: len(tables)]] == tables
     blocks = read_trails(text)
-    assert blocks == trails(case, rows, by_step)
+    assert blocks == trails(case, rows, staged[at], changes(staged[0]))
     assert "\n".join(sections[len(tables) + 1 :]).splitlines() == old_gaps(old)
 
     # The rest doesn't rely on the model's stages and reasons, which share their idea with the program's.
@@ -457,8 +473,10 @@ for text, case in zip(re.split(r"\n(?==== Invoice)", output), cases, strict=True
         allowed = suspects(case)
         totals = []
         parts = re.split(r"\n(?==== Credit note)", text)
-        for at, (part, by_step) in enumerate(zip(parts, stages(case), strict=True)):
-            totals.append(check_document(part, case, at, by_step, allowed))
+        staged = stages(case)
+        assert len(parts) == len(staged)
+        for at, part in enumerate(parts):
+            totals.append(check_document(part, case, at, staged, allowed))
             allowed |= {"Part returned", "Tax"}
         assert add_up(totals[1:]) == totals[0]
     except AssertionError:
@@ -466,4 +484,5 @@ for text, case in zip(re.split(r"\n(?==== Invoice)", output), cases, strict=True
         raise
 
 assert all(seen[kind] > 100 for kind in ["Discount", "Part", "Adding", "Tax", "a change of rate"]), seen
-assert all(seen[kind] > 20 for kind in ["a knock-on", "a percentage", "only the totals"]), seen
+assert all(seen[kind] > 20 for kind in ["a knock-on", "a percentage", "a knock-on in the totals"]), seen
+assert seen["the totals' own rounding"] > 20 and seen["a share and a knock-on"] > 0, seen
