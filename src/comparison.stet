@@ -6,7 +6,7 @@ import ./bill { Bill }
 import ./discounts { left_after }
 import ./document { Document }
 import ./invoice { Invoice }
-import ./legacy { Legacy, OldSpread }
+import ./legacy { Legacy, OldInvoice, OldSpread }
 
 pub data Comparison {
   // How the older routine would spread each discount, if all before it were done the new way.
@@ -37,11 +37,17 @@ pub fn compare(invoice: Invoice, bill: Bill, notes: [Document]) -> Comparison {
   originals = Legacy.price(invoice)
   var stages = List.filled(1 + notes.size, List<Stage>())
 
+  old_invoice = OldInvoice.new(invoice)
   var old_spreads = List<OldSpread>()
   for index, discount in invoice.discounts {
+    spread = bill.spreads[index]
     old_spreads.push(Legacy.spread(discount, left_after(bill.spreads[..index], bill.listed)))
-    given = bill.spreads[..index + 1].map(spread => spread.amount)
-    for at, priced in Legacy.price_after(invoice, given, bill.spreads[index].left) {
+
+    // Where the routines agree on a discount, another run would only repeat the last one.
+    if old_spreads[index] == OldSpread { amount: spread.amount, shares: spread.shares } { continue }
+
+    given = bill.spreads[..index + 1].map(each => each.amount)
+    for at, priced in old_invoice.price_after(given, spread.left) {
       stages[at].push(Stage { step: :discount(index), priced })
     }
   }

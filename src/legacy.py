@@ -1,4 +1,4 @@
-"""The Python side of legacy.stet, which only converts values for the older module and back."""
+"""The Python side of legacy.stet, which converts values for the older module and back."""
 
 from decimal import Decimal
 
@@ -63,11 +63,29 @@ def price(invoice):
     return [to_priced(rows) for rows in billing.price(to_invoice(invoice))]
 
 
-def price_after(invoice, given, left):
-    old = to_invoice(invoice)
-    remaining = old["discounts"][len(given) :]
-    amounts, discount = billing.apply_discounts(remaining, to_floats(left), billing.add_up(to_floats(given)))
-    return [to_priced(rows) for rows in billing.documents(old, amounts, discount)]
+class OldInvoice:
+    def __init__(self, invoice):
+        self.invoice = to_invoice(invoice)
+
+        # Each discount is only given the lines that it covers. The others would add nothing to its
+        # base and get no share, and going through them all is slow where each line has its own.
+        indexes = range(len(invoice.lines))
+        self.discounts = [
+            ({**discount, "excludes": ()}, [at for at in indexes if at + 1 not in discount["excludes"]])
+            for discount in self.invoice["discounts"]
+        ]
+
+    @staticmethod
+    def new(invoice):
+        return OldInvoice(invoice)
+
+    def price_after(self, given, left):
+        amounts, total = to_floats(left), billing.add_up(to_floats(given))
+        for discount, covered in self.discounts[len(given) :]:
+            after, total = billing.apply_discounts([discount], [amounts[at] for at in covered], total)
+            for at, amount in zip(covered, after):
+                amounts[at] = amount
+        return [to_priced(rows) for rows in billing.documents(self.invoice, amounts, total)]
 
 
 def price_credits(invoice, amounts):

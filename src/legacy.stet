@@ -14,6 +14,9 @@ pub data Priced { rows: List<Figures>, totals: Figures }
 
 pub data OldSpread { amount: Money, shares: List<Money> }
 
+// An invoice that Python keeps, so that it can be priced many times but is only passed once.
+pub foreign type OldInvoice
+
 pub port Legacy {
   // Returns the rate as a fraction, or none for a line that's exempt.
   tax_rate(country: Str, category: Str, date: time.Date) readonly -> F64? fails UnknownRate
@@ -21,8 +24,10 @@ pub port Legacy {
   // Returns the old figures: the invoice's, and then each credit note's.
   price(invoice: Invoice) readonly -> List<Priced> fails glue.LibraryError
 
-  // The same, taking over after the first few discounts, which gave `given` and left `left`.
-  price_after(invoice: Invoice, given: [Amount], left: [Amount]) readonly -> List<Priced>
+  OldInvoice.new(invoice: Invoice) readonly -> OldInvoice
+
+  // Like `price`, taking over after the first few discounts, which gave `given` and left `left`.
+  OldInvoice.price_after(self, given: [Amount], left: [Amount]) readonly -> List<Priced>
     fails glue.LibraryError
 
   // Returns each credit note's figures, taking over once its items' amounts are known.

@@ -46,8 +46,9 @@ test "the old figures arrive as they are, though they don't add up" {
 }
 
 test "the older routine can take over at any point" {
-  expect Legacy.price_after(thirds(), [], [10, 10, 10]) == Legacy.price(thirds())
-  expect Legacy.price_after(thirds(), [10], [6.66, 6.67, 6.67])[0].rows
+  old_invoice = OldInvoice.new(thirds())
+  expect old_invoice.price_after([], [10, 10, 10]) == Legacy.price(thirds())
+  expect old_invoice.price_after([10], [6.66, 6.67, 6.67])[0].rows
     == [first_third, old_third, old_third]
   expect Legacy.price_credits(thirds(), [[6.66]])
     == [Priced { rows: [first_third], totals: first_third }]

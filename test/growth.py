@@ -1,8 +1,8 @@
 #!/usr/bin/env python3
 """Checks that the time goes by the size of the file, whichever of its lists are the long ones.
 
-That should hold so long as no line has more than a few discounts. Each invoice is timed against a
-plain one, byte for byte, so the machine's speed doesn't matter.
+That should hold so long as no line has more than a few discounts or credits. Each invoice is timed
+against a plain one, byte for byte, so the machine's speed doesn't matter.
 """
 
 import json
