@@ -47,7 +47,7 @@ Wherever an amount is rounded, it goes to the nearest cent, and a half goes up.
 To find the step behind a penny, `penny` has the older routine price the invoice again and again, with one more step done the new way each time. What changes between two runs belongs to that step. So if a penny of discount also moves the tax, both are traced to the discount.
 
 ## What's proved
-The proofs start once an invoice has been read and its rates looked up. They stop at the figures, before those are laid out as text.
+The proofs start once an invoice has been read and its rates looked up. They stop at the figures, before those are laid out as text. A file that's priced is still refused if the older routine fails on it, unless you ask for `--documents-only`.
 
 **What's accepted**
 - An invoice is priced unless its prices are over the limit, a discount excludes a line that isn't there, or a fixed discount is more than its lines have left. Those are always refused.
@@ -78,7 +78,7 @@ The proofs start once an invoice has been read and its rates looked up. They sto
 - All of the Python, including that it returns the right rates and old figures, and turning its rates into exact percentages.
 - The printed text, including that each figure is in the right cell.
 
-[test/model.py](test/model.py) compares all that the built program prints with a model, on 2,500 random invoices in every country and on both sides of each change of rate. The model gets its old figures from legacy/billing.py too.
+[test/model.py](test/model.py) compares all that the built program prints with a model, on 2,500 random invoices in every country and on both sides of each change of rate. The model gets its old figures from legacy/billing.py too. The same script checks each reason against the pennies that are printed beside it.
 
 ## What's checked at run time
 - A rate from Python is from 0% to 100%, with at most four decimal places.
@@ -86,4 +86,4 @@ The proofs start once an invoice has been read and its rates looked up. They sto
 - No sum in a summary or an account overflows.
 
 ## Speed
-An invoice with 20,000 lines, 10 discounts and 6,000 credit notes takes about 11 seconds. The older routine runs again for each discount, so the time grows faster than their number does.
+An invoice with 20,000 lines, 10 discounts and 6,000 credit notes takes about 12 seconds, and one of 1,000 lines that each have their own discount takes about 7. The older routine runs again for each discount that it spreads differently. So hundreds of discounts stacked on the same lines are slow: 300 on each of 300 lines take 14 seconds, and twice as many take four times as long.
