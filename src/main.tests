@@ -1,5 +1,8 @@
 // These tests run the real main, and the real Python module, on a simulated machine.
+import time
 import server/scenarios { CommandResult, run_command, start_command, write_file }
+import ./invoice { CreditNote, Item, Line }
+import ./samples { invoice_of, line }
 
 const bookshop: Str = embed "../examples/bookshop.json"
 const bookshop_output: Str = embed "../examples/bookshop.txt"
@@ -122,5 +125,77 @@ test "the documents can be printed without the older routine's figures" with sce
     printed = run_command("--documents-only bookshop.json").stdout
     expect printed.count("===\n") == 3 and not printed.contains("old")
     expect printed.lines().all(each => bookshop_output.lines().has(each))
+  })
+}
+
+fn march(day: Int) -> time.Date { time.Date.of(2026, 3, day) else panic("that's a date") }
+
+// A credit note, from that day of March, for some units of the first line.
+fn credit(number: Str, day: Int, quantity: Int = 1) -> CreditNote {
+  CreditNote { number, date: march(day), items: [Item { line: 1, quantity }] }
+}
+
+// An invoice from the 2nd of March, with tax at 19%.
+fn german(number: Str, lines: [Line], credit_notes: [CreditNote] = []) -> Invoice {
+  Invoice {
+    ..invoice_of(lines),
+    number,
+    customer: "Ash",
+    country: "DE",
+    currency: "EUR",
+    credit_notes,
+  }
+}
+
+fn write_invoice(name: Str, invoice: Invoice) { write_file(name, json.encode(invoice)) }
+
+fn lamp() -> Line { Line { ..line(10), description: "Lamp" } }
+
+// An invoice or a credit note for one lamp, as it's printed.
+fn lamp_text(title: Str, details: Str) -> Text {
+  """
+    === {title} ===
+    Ash, {details}
+
+    Line  Item    Qty  Price  Rate  Discount    Net   Tax  Total
+       1  Lamp      1  10.00   19%      0.00  10.00  1.90  11.90
+          Totals                        0.00  10.00  1.90  11.90
+
+    Rate    Net   Tax
+    19%   10.00  1.90
+
+    """
+}
+
+const no_differences = "\nEvery figure is the same as the old one.\n"
+
+test "a second file for an invoice can't credit the same lamp again" with scenarios {
+  with_tool(() => {
+    write_invoice("first.json", german("A1", [lamp()], [credit("C1", 9)]))
+    write_invoice("second.json", german("A1", [lamp()], [credit("C2", 10)]))
+    write_invoice("third.json", german("a1", [lamp()], [credit("C1", 9)]))
+    expect run_command("--documents-only first.json second.json third.json") == CommandResult {
+      exit_code: 1,
+      stdout: [
+        lamp_text("Invoice A1", "2026-03-02, in EUR"),
+        lamp_text("Credit note C1", "2026-03-09, in EUR, against invoice A1"),
+        lamp_text("Invoice a1", "2026-03-02, in EUR"),
+        lamp_text("Credit note C1", "2026-03-09, in EUR, against invoice a1"),
+      ].join("\n"),
+      stderr: "penny: second.json: invoice A1 was already given in first.json\n",
+    }
+  })
+}
+
+test "a file that's named twice is printed once, and a refused one uses no number" with scenarios {
+  with_tool(() => {
+    write_invoice("wrong.json", german("A1", [lamp()], [credit("C1", 9, quantity: 2)]))
+    write_invoice("right.json", german("A1", [lamp()]))
+    expect run_command("wrong.json right.json right.json") == CommandResult {
+      exit_code: 1,
+      stdout: lamp_text("Invoice A1", "2026-03-02, in EUR") + no_differences,
+      stderr: "penny: wrong.json: credit note C1 credits more of line 1 than the 1 left\n"
+        + "penny: right.json: invoice A1 was already given in right.json\n",
+    }
   })
 }
