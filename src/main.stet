@@ -29,7 +29,22 @@ Options is cli.Cli { files as "FILE" }
 
 data Refusal { message: Text }
 
-fn corrected(source: [u8], documents_only: Bool) -> Text {
+// All that's printed for a file, and the number of its invoice.
+data Corrected { number: Text, text: Text }
+
+// An invoice's credit notes are kept within what it charged one file at a time. That only holds for
+// a whole run if no invoice number is printed twice.
+claim before print(next, _) {
+  every print(earlier, _) returned _ { earlier.number != next.number }
+}
+
+claim never uses Stdout except [print, cli.read, cli.report]
+
+fn corrected(source: [u8], documents_only: Bool) -> Corrected {
+  claim if succeeds {
+    every report.invoice_text(invoice, _) returned _ { invoice.number == result.number }
+  }
+
   invoice = json.decode_strict<Invoice>(source)
   bill = Bill(invoice, legacy.tax_rates(invoice))
   notes = credits.issue(bill, invoice.credit_notes)
@@ -48,10 +63,10 @@ fn corrected(source: [u8], documents_only: Bool) -> Text {
     }
   }
 
-  texts.join("\n")
+  Corrected { number: invoice.number, text: texts.join("\n") }
 }
 
-fn correct_file(file: cli.File, documents_only: Bool) -> Text {
+fn correct_file(file: cli.File, documents_only: Bool) -> Corrected {
   corrected(io.read(file.path()), documents_only) catch e {
     message: Text = match e {
       io.Error(error) => "{error.reason}"
@@ -75,16 +90,18 @@ fn correct_file(file: cli.File, documents_only: Bool) -> Text {
   }
 }
 
+fn print(next: Corrected, separator: Str) { io.write_stdout(separator + next.text) }
+
 fn main() -> u8 {
   options = cli.read<Options>("penny") catch e { return cli.report(e) }
   var exit_code: u8 = 0, separator = ""
   for file in options.files {
-    text = correct_file(file, options.documents_only) catch refusal {
+    next = correct_file(file, options.documents_only) catch refusal {
       exit_code = io.report(1, "penny: {file}: {system.unquoted_line(refusal.message)}")
       continue
     }
 
-    io.write_stdout(separator + text) catch e { return io.report(3, "penny: output was lost: {e}") }
+    print(next, separator) catch e { return io.report(3, "penny: output was lost: {e}") }
     separator = "\n"
   }
 

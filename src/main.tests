@@ -29,7 +29,7 @@ test "credit notes return the tax that was charged, though the rate has changed 
       ]
     }
     """
-  printed = corrected(source.bytes, documents_only: false)
+  printed = corrected(source.bytes, documents_only: false).text
   expect printed.lines()
       .filter(each => each.contains("%"))
       .map(each => each.words().list().join(" "))
@@ -116,7 +116,7 @@ test "an invoice's text can't forge a line or control the terminal" {
     source = source.replace(text, `a\n\u001b[2J`)
   }
 
-  printed = corrected(source.bytes, documents_only: false)
+  printed = corrected(source.bytes, documents_only: false).text
   expect not printed.has(27) and printed.lines().size == bookshop_output.lines().size
 }
 
@@ -197,5 +197,56 @@ test "a file that's named twice is printed once, and a refused one uses no numbe
       stderr: "penny: wrong.json: credit note C1 credits more of line 1 than the 1 left\n"
         + "penny: right.json: invoice A1 was already given in right.json\n",
     }
+  })
+}
+
+// There are few numbers, so that files often share one. A file that credits 3 lamps is refused.
+type Digit = Int where 0 <= it <= 3
+data LampFile { number: Digit, credited: Digit }
+type LampFiles = List<LampFile> where 1 <= it.size <= 6
+
+const lamp_numbers: List<Text> = ["A1", "a1", "A1 ", "A2"]
+
+// Reads the output as whoever pays it would, and returns what's credited for each invoice number.
+fn credited_in(output: Str) -> Map<Text, Int> {
+  var credited = Map<Text, Int>(), against: Text? = none
+  for row in output.lines() {
+    if row.strip_prefix("=== Invoice ") is some(title) {
+      _ = credited.get_or_insert(title.trim_suffix(" ==="), 0)
+      against = none
+    }
+
+    if row.cut_text("against invoice ").1 is some(number) { against = number }
+    if against is some(number) and row.words().list() is ["Totals", _, _, _, total] {
+      credited.get_or_insert(number, 0) += total.replace(".", "").to_int() else panic("no total")
+    }
+  }
+
+  credited
+}
+
+test "no run returns more than an invoice charged" (files: LampFiles, documents_only: Bool)
+    with scenarios {
+  with_tool(() => {
+    var command = if documents_only { "--documents-only" } else { "" }
+    var first_credits = Map<Text, Int>()
+    for LampFile { number, credited } in files {
+      notes = List.filled_by(credited, at => credit("C{at}", 9))
+      name = "{number}-{credited}.json"
+      write_invoice(name, german(lamp_numbers[number], [line(10, 2)], notes))
+      command.add(" {name}")
+      if credited <= 2 {
+        _ = first_credits.get_or_insert(lamp_numbers[number], 1190 * credited)
+      }
+    }
+
+    run = run_command(command)
+    expect credited_in(run.stdout).all((_, cents) => cents <= 2380)
+
+    // Each invoice is still printed, from its first file that's right, and the rest are reported.
+    expect credited_in(run.stdout) == first_credits
+    expect run.stdout.count("=== Invoice") == first_credits.size
+    expect run.stderr.lines().size == files.size - first_credits.size
+    expect run.exit_code == if files.size == first_credits.size { 0 } else { 1 }
   })
 }
