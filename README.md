@@ -13,6 +13,8 @@ Building needs Stet, Python 3.11 or later and a C compiler. Keep the folder out/
 
 Name as many files as you like. `--documents-only` leaves out the account of the differences. The exit code is 1 if any file was refused, with the reason on standard error, 2 for a wrong command line, and 3 if output was lost.
 
+A file is refused if an invoice with its number has already been printed in the same run. Separate runs can't be checked against each other, so two of them can still credit the same units twice. Keep all of an invoice's credit notes in one file.
+
 Each document is followed by its account, as in this part of [the example's output](examples/bookshop.txt):
 
     Where the pennies went  Discount    Net   Tax  Total  Why
@@ -71,7 +73,11 @@ The proofs start once an invoice has been read and its rates looked up. They sto
 - The summary by rate has just the rates on the document. Each has the sum of its own lines, and together they add up to the totals.
 - Each account starts at the figures that Python gave for that document, and ends at its corrected ones. The steps' pennies are exactly the difference.
 
+**A whole run**
+- No invoice number is printed twice, so the credit notes that are printed for it all come from one file.
+
 ## What's only tested
+- That a file is only refused as a repeat if its number was really printed.
 - Which step gets each penny, and the reason that's given.
 - Which line gets a spare cent.
 - Reading the JSON, and refusing a file that's malformed or has no tax rate.

@@ -1,4 +1,4 @@
-import ./samples { invoice_of, line, notes_of, offer }
+import ./samples { invoice_of, line, notes_of, offer, runaway }
 
 test "rates come from the older module, exactly" {
   lines = ["standard", "reduced", "exempt"].map(category => line(1, category: category))
@@ -54,18 +54,8 @@ test "the older routine can take over at any point" {
     == [Priced { rows: [first_third], totals: first_third }]
 }
 
-// Once a lost penny takes an old line below zero, each discount here multiplies the error.
 test "old figures that run away are a failure and not a crash" {
-  prices: List<Amount> = [
-    0.01, 0.01, 0.01, 0.02, 0.03, 0.07, 0.43, 18.07, 32_634.43, 106_500_569_508.07,
-  ]
-  sizes: List<Amount> = [0.01, 0.02] + prices[3..]
-  numbers = List.filled_by(prices.size, index => index + 1)
-  offers = List.filled_by(sizes.size, index => {
-    offer(:amount(sizes[index]), numbers.filter(number => not (1 <= number - index <= 2)))
-  })
-
-  expect Legacy.price(
-    invoice_of(prices.map(price => line(price)), offers)
-  ) fails glue.LibraryError { message: "OverflowError: its figures are too large to compare" }
+  expect Legacy.price(runaway()) fails glue.LibraryError {
+    message: "OverflowError: its figures are too large to compare",
+  }
 }

@@ -28,6 +28,7 @@ type Files = List<cli.File> where it.size > 0
 Options is cli.Cli { files as "FILE" }
 
 data Refusal { message: Text }
+data AlreadyGiven { number: Text, file: Text }
 
 // All that's printed for a file, and the number of its invoice.
 data Corrected { number: Text, text: Text }
@@ -40,12 +41,17 @@ claim before print(next, _) {
 
 claim never uses Stdout except [print, cli.read, cli.report]
 
-fn corrected(source: [u8], documents_only: Bool) -> Corrected {
+// `given_in` has the file that each invoice number was printed from, earlier in this run.
+fn corrected(source: [u8], documents_only: Bool, given_in: Map<Text, Text> = Map()) -> Corrected {
   claim if succeeds {
     every report.invoice_text(invoice, _) returned _ { invoice.number == result.number }
   }
 
   invoice = json.decode_strict<Invoice>(source)
+  if given_in.get(invoice.number) is some(file) {
+    fail AlreadyGiven { number: invoice.number, file }
+  }
+
   bill = Bill(invoice, legacy.tax_rates(invoice))
   notes = credits.issue(bill, invoice.credit_notes)
 
@@ -66,11 +72,12 @@ fn corrected(source: [u8], documents_only: Bool) -> Corrected {
   Corrected { number: invoice.number, text: texts.join("\n") }
 }
 
-fn correct_file(file: cli.File, documents_only: Bool) -> Corrected {
-  corrected(io.read(file.path()), documents_only) catch e {
+fn correct_file(file: cli.File, documents_only: Bool, given_in: Map<Text, Text>) -> Corrected {
+  corrected(io.read(file.path()), documents_only, given_in) catch e {
     message: Text = match e {
       io.Error(error) => "{error.reason}"
       json.Error(error) => "{error}"
+      AlreadyGiven(given) => "invoice {given.number} was already given in {given.file}"
       legacy.NoRate(missing) => "invoice line {missing.line}: {missing.reason}"
       glue.LibraryError(error) => "the older routine failed: {error}"
       bill.Problem(:too_much) => "the prices come to more than {written(max_amount)}"
@@ -94,14 +101,17 @@ fn print(next: Corrected, separator: Str) { io.write_stdout(separator + next.tex
 
 fn main() -> u8 {
   options = cli.read<Options>("penny") catch e { return cli.report(e) }
-  var exit_code: u8 = 0, separator = ""
+  var exit_code: u8 = 0, separator = "", given_in = Map<Text, Text>()
   for file in options.files {
-    next = correct_file(file, options.documents_only) catch refusal {
+    invariant every print(earlier, _) returned _ { given_in.has(earlier.number) }
+
+    next = correct_file(file, options.documents_only, given_in) catch refusal {
       exit_code = io.report(1, "penny: {file}: {system.unquoted_line(refusal.message)}")
       continue
     }
 
     print(next, separator) catch e { return io.report(3, "penny: output was lost: {e}") }
+    given_in[next.number] = file.text()
     separator = "\n"
   }
 

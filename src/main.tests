@@ -2,7 +2,7 @@
 import time
 import server/scenarios { CommandResult, run_command, start_command, write_file }
 import ./invoice { CreditNote, Item, Line }
-import ./samples { invoice_of, line }
+import ./samples { invoice_of, line, runaway }
 
 const bookshop: Str = embed "../examples/bookshop.json"
 const bookshop_output: Str = embed "../examples/bookshop.txt"
@@ -76,9 +76,10 @@ test "a mistake in an invoice is refused, with the reason" with scenarios {
 
 test "a file that's refused doesn't stop the others" with scenarios {
   with_tool(() => {
-    expect run_command("bookshop.json absent bookshop.json") == CommandResult {
+    write_file("next.json", bookshop.replace("INV-1042", "INV-1043"))
+    expect run_command("bookshop.json absent next.json") == CommandResult {
       exit_code: 1,
-      stdout: "{bookshop_output}\n{bookshop_output}",
+      stdout: "{bookshop_output}\n{bookshop_output.replace("INV-1042", "INV-1043")}",
       stderr: "penny: absent: no such file or folder\n",
     }
   })
@@ -197,6 +198,15 @@ test "a file that's named twice is printed once, and a refused one uses no numbe
       stderr: "penny: wrong.json: credit note C1 credits more of line 1 than the 1 left\n"
         + "penny: right.json: invoice A1 was already given in right.json\n",
     }
+  })
+}
+
+test "a file that the older routine fails on uses no number, though it was priced" with scenarios {
+  with_tool(() => {
+    write_invoice("runaway.json", Invoice { ..runaway(), number: "INV-1042" })
+    run = run_command("runaway.json bookshop.json")
+    expect run.stdout == bookshop_output
+    expect run.stderr.starts_with("penny: runaway.json: the older routine failed")
   })
 }
 

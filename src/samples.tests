@@ -38,3 +38,17 @@ pub fn invoice_of(lines: [Line], discounts: [Discount] = []) -> Invoice {
     discounts,
   }
 }
+
+// Once a lost penny takes an old line below zero, each discount here multiplies the error.
+pub fn runaway() -> Invoice {
+  prices: List<Amount> = [
+    0.01, 0.01, 0.01, 0.02, 0.03, 0.07, 0.43, 18.07, 32_634.43, 106_500_569_508.07,
+  ]
+  sizes: List<Amount> = [0.01, 0.02] + prices[3..]
+  numbers = List.filled_by(prices.size, index => index + 1)
+  offers = List.filled_by(sizes.size, index => {
+    offer(:amount(sizes[index]), numbers.filter(number => not (1 <= number - index <= 2)))
+  })
+
+  invoice_of(prices.map(price => line(price)), offers)
+}

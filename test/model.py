@@ -151,7 +151,7 @@ def random_notes(charges, day):
     return notes, documents
 
 
-def random_case():
+def random_case(number):
     country = rng.choice(list(RATES))
     day = random_day(country)
     top = rng.choice([5, 300, 100_000, 10**12])
@@ -182,7 +182,7 @@ def random_case():
     notes, credited = random_notes(charges, day)
     seen["a change of rate"] += len({percent_on(str(on), country, "standard") for on in (day, notes[-1]["date"])}) > 1
 
-    header = {"number": "INV", "customer": "Ann", "date": str(day), "country": country, "currency": "EUR"}
+    header = {"number": number, "customer": "Ann", "date": str(day), "country": country, "currency": "EUR"}
     invoice = {**header, "lines": lines, "discounts": discounts, "credit_notes": notes}
     return Case(invoice, spreads, charges, [charged, *credited])
 
@@ -211,9 +211,10 @@ def rate_name(charge):
 def heading(invoice, at):
     """`at` is 0 for the invoice, and counts its credit notes from 1."""
     if at == 0:
-        return [["=== Invoice INV ==="], [f"Ann, {invoice['date']}, in EUR"]]
+        return [[f"=== Invoice {invoice['number']} ==="], [f"Ann, {invoice['date']}, in EUR"]]
     note = invoice["credit_notes"][at - 1]
-    return [[f"=== Credit note {note['number']} ==="], [f"Ann, {note['date']}, in EUR, against invoice INV"]]
+    details = f"Ann, {note['date']}, in EUR, against invoice {invoice['number']}"
+    return [[f"=== Credit note {note['number']} ==="], [details]]
 
 
 def rows_table(case, rows):
@@ -462,7 +463,7 @@ def check_document(text, case, at, staged, allowed_steps):
     return printed[-1]
 
 
-cases = [random_case() for _ in range(2500)]
+cases = [random_case(f"INV-{at}") for at in range(2500)]
 for at, case in enumerate(cases):
     Path(f"{at}.json").write_text(json.dumps(case.invoice))
 command = [os.environ["PROGRAM"], *(f"{at}.json" for at in range(len(cases)))]
