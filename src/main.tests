@@ -2,7 +2,7 @@
 import time
 import server/scenarios { CommandResult, run_command, start_command, write_file }
 import ./invoice { CreditNote, Item, Line }
-import ./samples { invoice_of, line, runaway }
+import ./samples { invoice_of, line, offer, runaway }
 
 const bookshop: Str = embed "../examples/bookshop.json"
 const bookshop_output: Str = embed "../examples/bookshop.txt"
@@ -63,6 +63,8 @@ table Mistake        | from: Str                  | to: Str                    |
   credit_for_nothing | `"line": 2`                | `"line": 9`                | `credit note CN-8 credits line 9, which isn't on the invoice`
   credit_too_large   | `"line": 2, "quantity": 1` | `"line": 1, "quantity": 2` | `credit note CN-8 credits more of line 1 than the 1 left`
   credit_repeated    | "CN-8"                     | "CN-7"                     | `credit note CN-7 is listed twice`
+  credit_year_early  | "2026-03-09"               | "2025-03-09"               | `credit note CN-7 is dated before its invoice`
+  newest_first       | "2026-03-09"               | "2026-03-21"               | `credit note CN-8 is dated before CN-7, which is listed ahead of it`
 }
 
 test "a mistake in an invoice is refused, with the reason" with scenarios {
@@ -259,4 +261,45 @@ test "no run returns more than an invoice charged" (files: LampFiles, documents_
     expect run.stderr.lines().size == files.size - first_credits.size
     expect run.exit_code == if files.size == first_credits.size { 0 } else { 1 }
   })
+}
+
+test "a credit note from the day before its invoice is refused" with scenarios {
+  with_tool(() => {
+    write_invoice("early.json", german("A1", [lamp()], [credit("C1", 1)]))
+    expect run_command("early.json") == CommandResult {
+      exit_code: 1,
+      stderr: "penny: early.json: credit note C1 is dated before its invoice\n",
+    }
+  })
+}
+
+// Three mugs come to 10.00 after a voucher, so the second to be returned gets a cent more.
+fn mugs(notes: [CreditNote]) -> Invoice {
+  Invoice { ..german("A1", [line(4, 3)], notes), discounts: [offer(:amount(2))] }
+}
+
+test "a credit note that's older than the one ahead of it is refused" with scenarios {
+  with_tool(() => {
+    write_invoice("order.json", mugs([credit("C1", 5), credit("C2", 20), credit("C3", 19)]))
+    expect run_command("--documents-only order.json") == CommandResult {
+      exit_code: 1,
+      stderr: "penny: order.json: credit note C3 is dated before C2, which is listed ahead of it\n",
+    }
+  })
+}
+
+test "credit notes may have the invoice's date, and are then priced as they're listed" {
+  source = json.encode(mugs([credit("C2", 2), credit("C1", 2)]))
+  expect corrected(source, documents_only: true).text
+      .lines()
+      .filter(each => each.starts_with("===") or each.contains("Totals"))
+      .map(each => each.words().list().join(" "))
+    == [
+      "=== Invoice A1 ===",
+      "Totals 2.00 10.00 1.90 11.90",
+      "=== Credit note C2 ===",
+      "Totals 0.67 3.33 0.63 3.96",
+      "=== Credit note C1 ===",
+      "Totals 0.66 3.34 0.64 3.98",
+    ]
 }
