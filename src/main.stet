@@ -47,6 +47,12 @@ fn corrected(source: [u8], documents_only: Bool, given_in: Map<Text, Text> = Map
     every report.invoice_text(invoice, _) returned _ { invoice.number == result.number }
   }
 
+  // Credit notes are printed in date order, and none is dated before its invoice.
+  claim before report.credit_note_text(invoice, _, note, _) {
+    invoice.date <= note.date
+      and every report.credit_note_text(_, _, earlier, _) returned _ { earlier.date <= note.date }
+  }
+
   invoice = json.decode_strict<Invoice>(source)
   if given_in.get(invoice.number) is some(file) {
     fail AlreadyGiven { number: invoice.number, file }

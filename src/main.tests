@@ -303,3 +303,33 @@ test "credit notes may have the invoice's date, and are then priced as they're l
       "Totals 0.66 3.34 0.64 3.98",
     ]
 }
+
+test "whatever the dates, the first note that's out of order is named" with scenarios {
+  // The first is before the invoice, though its day and month are the latest. The second ties.
+  days = ["2025-12-31", "2026-03-02", "2026-03-31", "2026-04-01"]
+  dates = [each(days), each(days), each(days)]
+  notes = List.filled_by(3, at => CreditNote {
+    ..credit("C{at + 1}", 2),
+    date: time.Date.parse(dates[at]) else panic("that's a date"),
+  })
+
+  var reasons = List<Text>()
+  for at, date in dates {
+    if date < "2026-03-02" {
+      reasons.push("C{at + 1} is dated before its invoice")
+    } else if not dates[..at + 1].is_sorted() {
+      reasons.push("C{at + 1} is dated before C{at}, which is listed ahead of it")
+    }
+  }
+
+  with_tool(() => {
+    write_invoice("mugs.json", mugs(notes))
+    run = run_command("mugs.json")
+    if reasons.first() is some(reason) {
+      expect run
+        == CommandResult { exit_code: 1, stderr: "penny: mugs.json: credit note {reason}\n" }
+    } else {
+      expect run.exit_code == 0 and run.stdout.count("=== Credit note") == 3
+    }
+  })
+}
