@@ -34,7 +34,7 @@ A file holds one invoice in JSON, like [examples/bookshop.json](examples/booksho
 | A discount | `name`, and `off`, which is `{"percent": 12.5}` or `{"amount": 10.00}` | `excludes`, a list of line numbers |
 | A credit note | `number`, `date`, and `items`, each with a `line` and a `quantity` | |
 
-Prices are in whole cents, and quantities in whole units. An invoice's prices may come to 1,000,000,000,000.00 at most, since the old floats lose whole cents not far above that. List all of an invoice's credit notes, in the order that they were issued.
+Prices are in whole cents, and quantities in whole units. An invoice's prices may come to 1,000,000,000,000.00 at most, since the old floats lose whole cents not far above that. List all of an invoice's credit notes, in the order that they were issued. A file is refused if a note is dated before its invoice, or before the note ahead of it. A note may have the invoice's date, and notes of one day are priced as they're listed.
 
 ## The steps
 Wherever an amount is rounded, it goes to the nearest cent, and a half goes up.
@@ -53,7 +53,7 @@ The proofs start once an invoice has been read and its rates looked up. They sto
 
 **What's accepted**
 - An invoice is priced unless its prices are over the limit, a discount excludes a line that isn't there, or a fixed discount is more than its lines have left. Those are always refused.
-- Credit notes are priced if they have different numbers and credit only what was sold, and are refused otherwise.
+- Credit notes are priced if they have different numbers, are in date order with none before the invoice, and credit only what was sold, and are refused otherwise.
 - Pricing either of them never panics or overflows.
 
 **Invoices**
@@ -80,6 +80,7 @@ The proofs start once an invoice has been read and its rates looked up. They sto
 - That a file is only refused as a repeat if its number was really printed.
 - Which step gets each penny, and the reason that's given.
 - Which line gets a spare cent.
+- Which credit note is named when several are out of order.
 - Reading the JSON, and refusing a file that's malformed or has no tax rate.
 - All of the Python, including that it returns the right rates and old figures, and turning its rates into exact percentages.
 - The printed text, including that each figure is in the right cell.

@@ -1,7 +1,7 @@
 // The corrected invoice: what each line is charged, after its discounts and with its tax.
 import ./discounts { Spread, all_fit, given, is_stack, left_after }
 import ./document { Column, Document, Figures, Row, cents }
-import ./invoice { Invoice, Line, Quantity }
+import ./invoice { Date, Invoice, Line, Quantity }
 import ./money { Amount, Money, fraction, is_rounded, max_amount }
 import ./tax { Rate, is_tax_on, tax_on }
 
@@ -55,6 +55,7 @@ pub proof fn more_units_cost_more(charge: Charge, fewer: Int, more: Int) {
 }
 
 pub type Bill {
+  pub readonly date: Date,
   pub readonly listed: List<Amount>,  // each line before any discount
   pub readonly spreads: List<Spread>,
   pub readonly charges: List<Charge>,
@@ -103,6 +104,7 @@ pub fn Bill.new(invoice: Invoice, rates: [Rate]) -> Bill {
     result.listed.size == invoice.lines.size and result.document.rows.size == invoice.lines.size
   }
 
+  claim if succeeds { result.date == invoice.date }
   claim if succeeds { is_stack(result.spreads, invoice.discounts, result.listed) }
   claim if succeeds {
     every index, line in invoice.lines {
@@ -162,7 +164,7 @@ pub fn Bill.new(invoice: Invoice, rates: [Rate]) -> Bill {
   }
 
   prove left.size == listed.size
-  Bill { listed, spreads, charges, document }
+  Bill { date: invoice.date, listed, spreads, charges, document }
 }
 
 // A mistyped number would otherwise discount the very line that it was meant to leave out.

@@ -4,13 +4,15 @@ part proofs/credits
 
 import ./bill { Bill, Charge, more_units_cost_more }
 import ./document { Column, Document, Figures, Row, cents, column_sum, totals_are_column_sums }
-import ./invoice { CreditNote, Item }
+import ./invoice { CreditNote, Date, Item }
 import ./money { is_near }
 
 pub type Problem =
   | missing_line(note: Text, line: Int)
   | too_many(note: Text, line: Int, left: Int)
   | repeated(note: Text)
+  | before_invoice(note: Text)
+  | out_of_order(note: Text, ahead: Text)
 
 spec fn units_on(items: [Item], line: Int) -> Int {
   claim result >= 0
@@ -61,9 +63,17 @@ spec fn has_distinct_numbers(notes: [CreditNote]) -> Bool {
   every later in 0..notes.size, earlier in 0..later { notes[earlier].number != notes[later].number }
 }
 
-// Says that the notes have different numbers, and credit only what was sold.
+spec fn are_in_date_order(notes: [CreditNote], invoiced: Date) -> Bool {
+  (every note in notes { invoiced <= note.date })
+    and every later in 0..notes.size, earlier in 0..later {
+      notes[earlier].date <= notes[later].date
+    }
+}
+
+// Says that the notes have different numbers, are in date order, and credit only what was sold.
 spec fn are_valid(notes: [CreditNote], bill: Bill) -> Bool {
   has_distinct_numbers(notes)
+    and are_in_date_order(notes, bill.date)
     and (every note in notes, item in note.items { 1 <= item.line <= bill.charges.size })
     and every row in bill.document.rows { units_returned(notes, row.line) <= row.quantity }
 }
@@ -143,6 +153,7 @@ pub fn issue(bill: Bill, notes: [CreditNote]) -> List<Document> {
   }
 
   check_numbers(notes)
+  check_dates(notes, bill.date)
   var returned = List.filled_by(bill.charges.size, index => {
     Row { line: index + 1, quantity: 0, figures: Figures {} }
   })
@@ -218,6 +229,20 @@ fn check_numbers(notes: [CreditNote]) {
 
     if seen.has(note.number) { fail Problem.repeated(note.number) }
     seen.add(note.number)
+  }
+}
+
+// A note is priced by those listed ahead of it, so one that's out of order could move a penny.
+fn check_dates(notes: [CreditNote], invoiced: Date) {
+  claim succeeds == are_in_date_order(notes, invoiced)
+
+  for at, note in notes {
+    invariant are_in_date_order(notes[..at], invoiced)
+
+    if note.date < invoiced { fail Problem.before_invoice(note.number) }
+    if at > 0 and note.date < notes[at - 1].date {
+      fail Problem.out_of_order(note.number, notes[at - 1].number)
+    }
   }
 }
 

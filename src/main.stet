@@ -94,6 +94,9 @@ fn correct_file(file: cli.File, documents_only: Bool, given_in: Map<Text, Text>)
       credits.Problem(:too_many(note, line, left)) =>
         "credit note {note} credits more of line {line} than the {left} left"
       credits.Problem(:repeated(note)) => "credit note {note} is listed twice"
+      credits.Problem(:before_invoice(note)) => "credit note {note} is dated before its invoice"
+      credits.Problem(:out_of_order(note, ahead)) =>
+        "credit note {note} is dated before {ahead}, which is listed ahead of it"
       discounts.TooLarge(discount) =>
         "the discount \"{discount.name}\" is {written(discount.amount)}, "
           + "but its lines have only {written(discount.base)} left"
