@@ -333,3 +333,17 @@ test "whatever the dates, the first note that's out of order is named" with scen
     }
   })
 }
+
+test "invoices in yen and dinars are refused, and one in kronor is printed" with scenarios {
+  with_tool(() => {
+    write_invoice("yen.json", Invoice { ..german("A1", [line(1001)]), currency: "Jpy" })
+    write_invoice("dinar.json", Invoice { ..german("A2", [lamp()]), currency: "KWD" })
+    write_invoice("krona.json", Invoice { ..german("A3", [lamp()]), currency: "SEK" })
+    expect run_command("yen.json dinar.json krona.json") == CommandResult {
+      exit_code: 1,
+      stdout: lamp_text("Invoice A3", "2026-03-02, in SEK") + no_differences,
+      stderr: "penny: yen.json: the currency Jpy doesn't have two decimal places\n"
+        + "penny: dinar.json: the currency KWD doesn't have two decimal places\n",
+    }
+  })
+}
