@@ -1,3 +1,4 @@
+import messages
 import ./samples { invoice_of, line, offer }
 
 test "stacked discounts over taxed, tax-inclusive and exempt lines" {
@@ -37,4 +38,30 @@ test "a later discount may use up just what a spare cent left of its lines" {
     invoice_of(lines, [first, offer(:amount(6.67), [2, 3])]),
     rates,
   ) fails discounts.TooLarge { base: 6.66, .. }
+}
+
+fn is_priced_in(currency: Str) -> Bool {
+  _ = Bill(Invoice { ..invoice_of([line(1)]), currency }, [:exempt]) catch _ { return false }
+  true
+}
+
+// std knows each currency's smallest unit from ISO 4217, so this doesn't share the program's list.
+test "a code of three letters, in any case, is priced just if its smallest unit is a cent" {
+  letters = "ABCDEFGHIJKLMNOPQRSTUVWXYZabcdefghijklmnopqrstuvwxyz".char_list()
+  var wrong = List<Text>()
+  for first in letters {
+    for second in letters {
+      for third in letters {
+        code = "{first}{second}{third}"
+        has_cents = messages.Money.minor(1, code.upper_ascii()).amount == "0.01"
+        if is_priced_in(code) != has_cents { wrong.push(code) }
+      }
+    }
+  }
+
+  expect wrong == []
+}
+
+test "any other currency is only a label" {
+  expect is_priced_in(each("", "€", "Yen", "JP", "JPYX", "JPY KWD"))
 }
