@@ -5,7 +5,6 @@
 - **Is an "exempt" line the same as an "excluded" one?** They're taken to be different. An exempt line bears no tax and still shares in discounts. An excluded line is one that a discount leaves out.
 - **Is tax rounded on each line, or once for the invoice?** On each line, so that the lines add up to the totals. Some tax authorities ask for the other.
 - **What about credit notes that the older routine has already paid out?** All of an invoice's notes are priced again, and the account shows how each differs. No note is made to settle the difference.
-- **Should a currency without cents be refused?** Every currency is given two decimal places, so an invoice in JPY can come to 211.04.
 - **Is a fixed discount what the customer saves?** It comes off prices as they're listed: off the gross where a price includes tax, and off the net elsewhere. So at 20%, a voucher for 10.00 saves from 10.00 to 12.00, and the Discount column can mix gross and net amounts.
 
 ## Rules that must always hold
@@ -27,7 +26,7 @@
 - A percentage has up to four decimal places. It's rounded once for the invoice, and then spread.
 - Tax rates are those of the invoice's date, on its credit notes too.
 - Of the credit notes that are out of date order, the refusal names the first. If that one is dated before both its invoice and the note ahead of it, the reason is the invoice.
-- The currency is only a label.
+- A currency that's refused is spelled as the file spells it. Only the bare code is refused, so "Yen" and "JPY " are labels.
 - An invoice is refused for an unknown field, a date in the year 0000, a line number that isn't on it, a credit note number that's listed twice, or a credit for more units than are left.
 - Nothing is printed for a file that's refused, and the other files are still done. It doesn't use up its invoice number.
 - Invoice numbers and credit note numbers are compared exactly, so A1 and a1 differ. Different invoices may share a credit note number.

@@ -36,6 +36,8 @@ A file holds one invoice in JSON, like [examples/bookshop.json](examples/booksho
 
 Prices are in whole cents, and quantities in whole units. An invoice's prices may come to 1,000,000,000,000.00 at most, since the old floats lose whole cents not far above that. List all of an invoice's credit notes, in the order that they were issued. A file is refused if a note is dated before its invoice, or before the note ahead of it. A note may have the invoice's date, and notes of one day are priced as they're listed.
 
+These currencies don't have two decimal places, and are refused in any case of letters: BHD, BIF, CLF, CLP, DJF, GNF, IQD, ISK, JOD, JPY, KMF, KRW, KWD, LYD, OMR, PYG, RWF, TND, UGX, UYI, UYW, VND, VUV, XAF, XOF and XPF. Any other currency is only a label.
+
 ## The steps
 Wherever an amount is rounded, it goes to the nearest cent, and a half goes up.
 
@@ -52,7 +54,7 @@ To find the step behind a penny, `penny` has the older routine price the invoice
 The proofs start once an invoice has been read and its rates looked up. They stop at the figures, before those are laid out as text. A file that's priced is still refused if the older routine fails on it, unless you ask for `--documents-only`.
 
 **What's accepted**
-- An invoice is priced unless its prices are over the limit, a discount excludes a line that isn't there, or a fixed discount is more than its lines have left. Those are always refused.
+- An invoice is priced unless its currency is on the list of those refused, its prices are over the limit, a discount excludes a line that isn't there, or a fixed discount is more than its lines have left. Those are always refused.
 - Credit notes are priced if they have different numbers, are in date order with none before the invoice, and credit only what was sold, and are refused otherwise.
 - Pricing either of them never panics or overflows.
 
@@ -80,6 +82,7 @@ The proofs start once an invoice has been read and its rates looked up. They sto
 - That a file is only refused as a repeat if its number was really printed.
 - Which step gets each penny, and the reason that's given.
 - Which line gets a spare cent.
+- Which currencies are on the list of those refused.
 - Which credit note is named when several are out of order.
 - Reading the JSON, and refusing a file that's malformed or has no tax rate.
 - All of the Python, including that it returns the right rates and old figures, and turning its rates into exact percentages.

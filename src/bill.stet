@@ -2,7 +2,7 @@
 import ./discounts { Spread, all_fit, given, is_stack, left_after }
 import ./document { Column, Document, Figures, Row, cents }
 import ./invoice { Date, Invoice, Line, Quantity }
-import ./money { Amount, Money, fraction, is_rounded, max_amount }
+import ./money { Amount, Money, fraction, has_cents, is_rounded, max_amount }
 import ./tax { Rate, is_tax_on, tax_on }
 
 // A line, with the `amount` that its discounts left of it.
@@ -70,7 +70,10 @@ pub type Bill {
     }
   }
 
-pub type Problem = too_much | excludes_missing_line(discount: Text, line: Int)
+pub type Problem =
+  | no_cents(currency: Text)
+  | too_much
+  | excludes_missing_line(discount: Text, line: Int)
 
 // Says that a line's figures are its price, less its discount, with the right tax.
 spec fn is_priced(figures: Figures, line: Line, rate: Rate) -> Bool {
@@ -96,7 +99,8 @@ pub fn Bill.new(invoice: Invoice, rates: [Rate]) -> Bill {
   // Every valid invoice is accepted, and no other.
   claim never panics
   claim succeeds
-    == (excludes_own_lines(invoice)
+    == (has_cents(invoice.currency)
+      and excludes_own_lines(invoice)
       and is_within_limit(invoice.lines)
       and if listed_amounts(invoice.lines) returns listed { all_fit(invoice.discounts, listed) })
 
@@ -141,6 +145,7 @@ pub fn Bill.new(invoice: Invoice, rates: [Rate]) -> Bill {
     }
   }
 
+  if not has_cents(invoice.currency) { fail Problem.no_cents(invoice.currency) }
   check_exclusions(invoice)
   listed = listed_amounts(invoice.lines)
   spreads = discounts.stack(invoice.discounts, listed)

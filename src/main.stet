@@ -86,6 +86,7 @@ fn correct_file(file: cli.File, documents_only: Bool, given_in: Map<Text, Text>)
       AlreadyGiven(given) => "invoice {given.number} was already given in {given.file}"
       legacy.NoRate(missing) => "invoice line {missing.line}: {missing.reason}"
       glue.LibraryError(error) => "the older routine failed: {error}"
+      bill.Problem(:no_cents(currency)) => "the currency {currency} doesn't have two decimal places"
       bill.Problem(:too_much) => "the prices come to more than {written(max_amount)}"
       bill.Problem(:excludes_missing_line(name, line)) =>
         "the discount \"{name}\" excludes line {line}, which isn't on the invoice"

@@ -8,6 +8,14 @@ pub const max_amount: Money = 1_000_000_000_000
 
 pub type Amount = Money where 0 <= it <= max_amount
 
+// The currencies that don't have two decimal places.
+const without_cents: List<Text> = [
+  "BHD", "BIF", "CLF", "CLP", "DJF", "GNF", "IQD", "ISK", "JOD", "JPY", "KMF", "KRW", "KWD", "LYD",
+  "OMR", "PYG", "RWF", "TND", "UGX", "UYI", "UYW", "VND", "VUV", "XAF", "XOF", "XPF",
+]
+
+pub fn has_cents(currency: Str) -> Bool { not without_cents.has(currency.upper_ascii()) }
+
 pub type Percent = Decimal(4) where 0 <= it <= 100
 
 // 100%, in a Percent's units.
