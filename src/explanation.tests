@@ -85,3 +85,43 @@ test "tax that an earlier credit note rounded up" {
   expect explained(Invoice { ..invoice, credit_notes: notes_of([[(1, 2)], [(1, 1)]]) })
     .contains("20% included in 2.97 is 0.495: 0.50, less 0.33 credited before")
 }
+
+test "a total that moves though its tax doesn't" {
+  expect explained(Invoice { ..invoice_of([line(0.5), line(5.5)]), country: "DE" }) == """
+    Where the pennies went Discount Net Tax Total Why
+    Line 1, old 0.00 0.50 0.10 0.59
+    Tax +0.01 19% of 0.50 is 0.095: 0.10, and the older routine rounds net, tax and total separately
+    Line 1, corrected 0.00 0.50 0.10 0.60
+    Line 2, old 0.00 5.50 1.04 6.54
+    Tax +0.01 +0.01 19% of 5.50 is 1.045: 1.05
+    Line 2, corrected 0.00 5.50 1.05 6.55
+    Totals, old 0.00 6.00 1.14 7.14
+    Adding up -0.01 the totals are the sum of the rounded lines
+    Tax +0.01 +0.02 follows from the lines
+    Totals, corrected 0.00 6.00 1.15 7.15
+
+    The old lines' totals came to 7.13, not 7.14.
+    """
+}
+
+test "credits whose tax moves alone, and whose net amount does" {
+  vases = invoice_of([line(10.77, 2, includes_tax: true)])
+  expect explained(Invoice { ..vases, credit_notes: notes_of([[(1, 1)]]) }) == """
+    Where the pennies went Discount Net Tax Total Why
+    Line 1, old 0.00 8.97 1.79 10.77
+    Tax +0.01 20% included in 10.77 is 1.795: 1.80, and the older routine rounds net, tax and total separately
+    Line 1, corrected 0.00 8.97 1.80 10.77
+    Totals, old 0.00 8.97 1.79 10.77
+    Tax +0.01 follows from the lines
+    Totals, corrected 0.00 8.97 1.80 10.77
+    """
+  expect explained(Invoice { ..vases, credit_notes: notes_of([[(1, 1)], [(1, 1)]]) }) == """
+    Where the pennies went Discount Net Tax Total Why
+    Line 1, old 0.00 8.97 1.79 10.77
+    Tax +0.01 20% included in 21.54 is 3.59, less 1.80 credited before, and the older routine rounds net, tax and total separately
+    Line 1, corrected 0.00 8.98 1.79 10.77
+    Totals, old 0.00 8.97 1.79 10.77
+    Tax +0.01 follows from the lines
+    Totals, corrected 0.00 8.98 1.79 10.77
+    """
+}
