@@ -47,6 +47,7 @@ RATES = {
     },
 }
 HALF = Fraction(1, 2)
+SEPARATELY = ", and the older routine rounds net, tax and total separately"
 rng = random.Random(1)
 seen = Counter()
 
@@ -410,12 +411,25 @@ def read_cells(section):
     return [re.split(r"  +", row.strip()) for row in section.splitlines()]
 
 
+def explains_tax(reason, change, end):
+    """A working for the tax accounts for a change in the tax, and for just that much in the net or the total.
+
+    Any other penny needs the older routine's separate rounding, which may only be blamed where it shows.
+    """
+    _, old_net, old_tax, old_total = (figure - moved for figure, moved in zip(end, change))
+    if reason.endswith(SEPARATELY):
+        return old_net + old_tax != old_total
+    tax = change[2]
+    return tax != 0 and change in ([0, 0, tax, tax], [0, -tax, tax, 0])
+
+
 def check_reasons(blocks, is_invoice, discount_count):
     """Reads each reason as an accountant would, against nothing but the printed figures."""
     line_moves = [move for block in blocks if block[0][0].startswith("Line") for move in block]
     for (label, _, _), *moves, (_, end, _) in blocks:
         for step, change, reason in moves:
             lines = add_up([[0] * 4, *(each for other, each, _ in line_moves if other == step)])
+            working = reason.removesuffix(SEPARATELY)
             if "a later discount" in reason:
                 holds = int(re.match(r"Discount (\d+)", step)[1]) < discount_count
             elif reason == "follows from the lines":
@@ -426,8 +440,9 @@ def check_reasons(blocks, is_invoice, discount_count):
                 # A credit for part of a line may get only part of the difference in its share.
                 part = Fraction(change[0], cents(found[1]) - cents(found[2]))
                 holds = part == 1 or (0 < part < 1 and not is_invoice and label.startswith("Line"))
-            elif found := re.fullmatch(r".*? ([\d,.]+)(?:, less (\S+) credited before)?", reason):
+            elif found := re.fullmatch(r".*? ([\d,.]+)(?:, less (\S+) credited before)?", working):
                 holds = cents(found[1]) - cents(found[2] or 0) in ([end[2]] if step == "Tax" else [end[1], end[3]])
+                holds = holds and (explains_tax(reason, change, end) if step == "Tax" else working == reason)
             else:
                 holds = step == "Adding up"
             assert holds, (label, step, change, reason)
