@@ -31,5 +31,6 @@
 - Nothing is printed for a file that's refused, and the other files are still done. It doesn't use up its invoice number.
 - Invoice numbers and credit note numbers are compared exactly, so A1 and a1 differ. Different invoices may share a credit note number.
 - A reason says that totals follow from the lines only if they moved by just the lines' sum.
+- If a line's Tax step moves its net amount and tax by other than it moves its total, the reason ends with ", and the older routine rounds net, tax and total separately". No other row's reason says so.
 - A line whose steps cancel out is still shown in the account.
 - If the old figures for a document come to more than 10^16, as they can once an old line is below zero, the file is refused. `--documents-only` still prints it.

@@ -46,7 +46,7 @@ Wherever an amount is rounded, it goes to the nearest cent, and a half goes up.
 | Discount 1, 2, ... | Each applies to what the earlier ones left. Its shares are rounded down, and the spare cents go to the lines that lost the most, earlier lines first. | Each share is rounded on its own. |
 | Part returned | A credit is what all of the line's returned units come to, less what was credited before. | Each credit is rounded on its own. |
 | Adding up | Totals are the sum of the lines. | Totals are rounded on their own. |
-| Tax | It's rounded on each line. A credit has the tax on all that's been returned, less the tax credited before. | It's worked out in floats, for each credit on its own. |
+| Tax | It's rounded on each line. A credit has the tax on all that's been returned, less the tax credited before. | It's worked out in floats, for each credit on its own. Net, tax and total are rounded separately. |
 
 To find the step behind a penny, `penny` has the older routine price the invoice again and again, with one more step done the new way each time. What changes between two runs belongs to that step. So if a penny of discount also moves the tax, both are traced to the discount.
 

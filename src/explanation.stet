@@ -19,7 +19,7 @@ pub fn Explainer.text(self, document: Document, account: Account) -> Text {
   var cells = List<List<Text>>()
   for index, trail in account.rows {
     row = document.rows[index]
-    cells.append(@trail_cells("Line {row.line}", trail, move => @row_reason(row, move.step)))
+    cells.append(@trail_cells("Line {row.line}", trail, move => @row_reason(row, move)))
   }
 
   cells.append(@trail_cells("Totals", account.totals, move => @totals_reason(account, move)))
@@ -77,12 +77,12 @@ fn Explainer.step_name(self, step: Step) -> Text {
   }
 }
 
-fn Explainer.row_reason(self, row: Row, step: Step) -> Text {
+fn Explainer.row_reason(self, row: Row, move: Move) -> Text {
   charge = @bill.charges[row.line - 1]
-  match step {
+  match move.step {
     :discount(index) => @share_reason(index, row.line)
     :part_returned => part_reason(charge, row)
-    :tax => tax_reason(charge, row)
+    :tax => tax_reason(charge, row, move.change)
     :adding_up => panic("adding up only moves the totals")
   }
 }
@@ -138,13 +138,16 @@ fn part_reason(charge: Charge, row: Row) -> Text {
     + less_earlier(row, fraction(charge.amount, row.earlier, charge.quantity))
 }
 
-fn tax_reason(charge: Charge, row: Row) -> Text {
+fn tax_reason(charge: Charge, row: Row, change: Figures) -> Text {
   :percent(percent) = charge.rate else panic("neither routine taxes an exempt line")
   amount = fraction(charge.amount, row.earlier + row.quantity, charge.quantity)
   relation = if charge.includes_tax { "included in" } else { "of" }
-  "{percent_text(percent)} {relation} {written(amount)} is "
+  working = "{percent_text(percent)} {relation} {written(amount)} is "
     + rounding(amount, percent.units, tax.divisor(percent, charge.includes_tax))
     + less_earlier(row, charge.for_units(row.earlier).tax)
+
+  if change.net + change.tax == change.total { return working }
+  "{working}, and the older routine rounds net, tax and total separately"
 }
 
 fn less_earlier(row: Row, credited: Money) -> Text {

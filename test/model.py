@@ -318,7 +318,7 @@ def share_reason(spread, index, moved):
     return f"its share of {written(spread.amount)} is {exactly(exact)}: {outcome}"
 
 
-def row_reason(case, row, step, invoice_changes):
+def row_reason(case, row, step, change, invoice_changes):
     if isinstance(step, int):
         return share_reason(case.spreads[step], row.index, invoice_changes[step][row.index][0])
 
@@ -331,7 +331,14 @@ def row_reason(case, row, step, invoice_changes):
         relation = "included in" if charge.includes_tax else "of"
         working = f"{charge.percent}% {relation} {written(amount)} is {rounding(exact_tax(charge, amount))}"
         _, _, credited, _ = figures(charge, row.earlier)
-    return working + (f", less {written(credited)} credited before" if row.earlier else "")
+    if row.earlier:
+        working += f", less {written(credited)} credited before"
+
+    _, net, tax, total = change
+    if step == "Tax" and net + tax != total:
+        seen["separate rounding"] += 1
+        return working + SEPARATELY
+    return working
 
 
 def totals_reason(case, step, moved):
@@ -369,7 +376,10 @@ def trails(case, rows, by_step, invoice_changes):
         moves = []
         for step, moved in changes(by_step).items():
             if any(moved[at]):
-                reason = row_reason(case, row, step, invoice_changes) if row else totals_reason(case, step, moved)
+                if row:
+                    reason = row_reason(case, row, step, moved[at], invoice_changes)
+                else:
+                    reason = totals_reason(case, step, moved)
                 moves.append((step_name(case, step), moved[at], reason))
         if moves:
             name = f"Line {row.index + 1}" if row else "Totals"
@@ -500,5 +510,6 @@ for text, case in zip(re.split(r"\n(?==== Invoice)", output), cases, strict=True
         raise
 
 assert all(seen[kind] > 100 for kind in ["Discount", "Part", "Adding", "Tax", "a change of rate"]), seen
+assert seen["separate rounding"] > 20, seen
 assert all(seen[kind] > 20 for kind in ["a knock-on", "a percentage", "a knock-on in the totals"]), seen
 assert seen["the totals' own rounding"] > 20 and seen["a share and a knock-on"] > 0, seen
