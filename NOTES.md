@@ -1,11 +1,7 @@
 # Notes
 
 ## Open questions
-- **What if a fixed discount is more than its lines have left?** Giving only part of it would make the line discounts fall short of the invoice discount, so the invoice is refused.
-- **Is an "exempt" line the same as an "excluded" one?** They're taken to be different. An exempt line bears no tax and still shares in discounts. An excluded line is one that a discount leaves out.
-- **Is tax rounded on each line, or once for the invoice?** On each line, so that the lines add up to the totals. Some tax authorities ask for the other.
-- **What about credit notes that the older routine has already paid out?** All of an invoice's notes are priced again, and the account shows how each differs. No note is made to settle the difference.
-- **Is a fixed discount what the customer saves?** It comes off prices as they're listed: off the gross where a price includes tax, and off the net elsewhere. So at 20%, a voucher for 10.00 saves from 10.00 to 12.00, and the Discount column can mix gross and net amounts.
+None.
 
 ## Rules that must always hold
 1. Line discounts add up to the invoice discount exactly.
@@ -22,7 +18,10 @@
 12. The credit notes that are printed for an invoice are in date order, and none is dated before it.
 
 ## Other rules
-- A percentage comes off prices as they're listed, as a fixed discount does.
+- A fixed discount that's more than its lines have left is refused.
+- An exempt line bears no tax, and shares in discounts unless they exclude it.
+- A discount comes off prices as they're listed: off the gross where a price includes tax, and off the net elsewhere. So at 20%, a voucher for 10.00 saves from 10.00 to 12.00, and the Discount column can mix gross and net amounts.
+- Credit notes that were already paid are priced again, and the account shows how each differs. No note is made to settle the difference.
 - A percentage has up to four decimal places. It's rounded once for the invoice, and then spread.
 - Tax rates are those of the invoice's date, on its credit notes too.
 - Of the credit notes that are out of date order, the refusal names the first. If that one is dated before both its invoice and the note ahead of it, the reason is the invoice.

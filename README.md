@@ -48,6 +48,8 @@ Wherever an amount is rounded, it goes to the nearest cent, and a half goes up.
 | Adding up | Totals are the sum of the lines. | Totals are rounded on their own. |
 | Tax | It's rounded on each line. A credit has the tax on all that's been returned, less the tax credited before. | It's worked out in floats, for each credit on its own. Net, tax and total are rounded separately. |
 
+Since tax is rounded on each line, a rate's tax can differ from that rate of its whole net amount. At 20%, three lines of 0.12 bear 0.06, where 20% of 0.36 would be 0.07.
+
 To find the step behind a penny, `penny` has the older routine price the invoice again and again, with one more step done the new way each time. What changes between two runs belongs to that step. So if a penny of discount also moves the tax, both are traced to the discount.
 
 ## What's proved
