@@ -53,7 +53,7 @@ Since tax is rounded on each line, a rate's tax can differ from that rate of its
 To find the step behind a penny, `penny` has the older routine price the invoice again and again, with one more step done the new way each time. What changes between two runs belongs to that step. So if a penny of discount also moves the tax, both are traced to the discount.
 
 ## What's proved
-The proofs start once an invoice has been read and its rates looked up. They stop at the figures, before those are laid out as text. A file that's priced is still refused if the older routine fails on it, unless you ask for `--documents-only`.
+The proofs start once an invoice has been read and its rates looked up. They stop at the figures, numbers and dates, before those are laid out as text. A file that's priced is still refused if the older routine fails on it, unless you ask for `--documents-only`.
 
 **What's accepted**
 - An invoice is priced unless its currency is on the list of those refused, its prices are over the limit, a discount excludes a line that isn't there, or a fixed discount is more than its lines have left. Those are always refused.
@@ -70,7 +70,7 @@ The proofs start once an invoice has been read and its rates looked up. They sto
 - A note's rows are its own items, in their order. Adding notes at the end never changes the earlier ones.
 - A credit for part of a line is less than a cent from its exact proportion of the line's price after discounts. Its tax is less than a cent from the exact tax on that credit, at the rate that the invoice charged.
 - Once all of a line's units are credited, in any number of notes, so are exactly its discount, net amount, tax and total. Once every line is, the notes' totals add up to the invoice's.
-- Credit notes never return more of a line than was charged, and have no negative figure.
+- Credit notes never return more than was charged, for a line or in all, and have no negative figure.
 
 **Both**
 - The lines add up to the totals, and net plus tax is the total.
@@ -79,9 +79,10 @@ The proofs start once an invoice has been read and its rates looked up. They sto
 
 **A whole run**
 - No invoice number is printed twice, so the credit notes that are printed for it all come from one file.
+- An invoice's credit notes are laid out in date order, and none is dated before it.
 
 ## What's only tested
-- That a file is only refused as a repeat if its number was really printed.
+- That a file is only refused as a repeat if its number was really printed, and which earlier file is named.
 - Which step gets each penny, and the reason that's given.
 - Which line gets a spare cent.
 - Which currencies are on the list of those refused.

@@ -149,6 +149,12 @@ pub fn issue(bill: Bill, notes: [CreditNote]) -> List<Document> {
   }
 
   claim if succeeds {
+    every column: Column {
+      result.sum(each => cents(each.totals, column)) <= cents(bill.document.totals, column)
+    }
+  }
+
+  claim if succeeds {
     every each in result { never_charges(each) }
   }
 
