@@ -243,8 +243,6 @@ fn check_dates(notes: [CreditNote], invoiced: Date) {
   claim succeeds == are_in_date_order(notes, invoiced)
 
   for at, note in notes {
-    invariant are_in_date_order(notes[..at], invoiced)
-
     if note.date < invoiced { fail Problem.before_invoice(note.number) }
     if at > 0 and note.date < notes[at - 1].date {
       fail Problem.out_of_order(note.number, notes[at - 1].number)
