@@ -1,7 +1,7 @@
 # Notes
 
 ## Open questions
-None.
+- **Should invoice numbers that look the same when printed count as one?** They're compared exactly, so a number with a space at its end is another invoice. So are two that differ only in a control character, though their headings are identical. Each is printed with its own credit notes.
 
 ## Rules that must always hold
 1. Line discounts add up to the invoice discount exactly.
