@@ -150,6 +150,7 @@ pub fn Bill.new(invoice: Invoice, rates: [Rate]) -> Bill {
   listed = listed_amounts(invoice.lines)
   spreads = discounts.stack(invoice.discounts, listed)
   left = left_after(spreads, listed)
+  prove left.size == listed.size  // Stated ahead of the loop, this saves the prover a long search.
 
   var charges = List<Charge>(), document = Document()
   for index, line in invoice.lines {
@@ -168,7 +169,6 @@ pub fn Bill.new(invoice: Invoice, rates: [Rate]) -> Bill {
     document.add(Row { line: index + 1, quantity, figures: charge.for_units(quantity) })
   }
 
-  prove left.size == listed.size
   Bill { date: invoice.date, listed, spreads, charges, document }
 }
 
