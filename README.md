@@ -15,6 +15,8 @@ Name as many files as you like. `--documents-only` leaves out the account of the
 
 A file is refused if an invoice with its number has already been printed in the same run. Separate runs can't be checked against each other, so two of them can still credit the same units twice. Keep all of an invoice's credit notes in one file.
 
+Invoice numbers are compared exactly, spaces and control characters included. So "A1" and "A1 " are two invoices, and so are two numbers that differ only in a control character, though their headings may look the same. Each is printed with its own credit notes, which can credit the same units twice.
+
 Each document is followed by its account, as in this part of [the example's output](examples/bookshop.txt):
 
     Where the pennies went  Discount    Net   Tax  Total  Why

@@ -212,6 +212,16 @@ test "a file that the older routine fails on uses no number, though it was price
   })
 }
 
+test "numbers that differ only in a space or a control character are two invoices" with scenarios {
+  (first, second) = each(("A1", "A1 "), ("A1", "A1\t"), ("A1\t", "A1\n"))
+  with_tool(() => {
+    write_invoice("first.json", german(first, [lamp()], [credit("C1", 9)]))
+    write_invoice("second.json", german(second, [lamp()], [credit("C1", 9)]))
+    run = run_command("first.json second.json")
+    expect run.exit_code == 0 and run.stdout.count("=== Credit note C1") == 2
+  })
+}
+
 // There are few numbers, so that files often share one. A file that credits 3 lamps is refused.
 type Digit = Int where 0 <= it <= 3
 data LampFile { number: Digit, credited: Digit }
