@@ -1,6 +1,7 @@
 // The corrected invoice: what each line is charged, after its discounts and with its tax.
 import ./discounts { Spread, all_fit, given, is_stack, left_after }
 import ./document { Column, Document, Figures, Row, cents }
+import ./groups { Group }
 import ./invoice { Date, Invoice, Line, Quantity }
 import ./money { Amount, Money, fraction, has_cents, is_rounded, max_amount }
 import ./tax { Rate, is_tax_on, tax_on }
@@ -34,6 +35,8 @@ pub fn Charge.amount_in(self, figures: Figures) -> Money {
   if @includes_tax { figures.total } else { figures.net }
 }
 
+pub fn Charge.group(self) -> Group { Group { rate: @rate, includes_tax: @includes_tax } }
+
 pub proof fn more_units_cost_more(charge: Charge, fewer: Int, more: Int) {
   require 0 <= fewer <= more <= charge.quantity
 
@@ -59,7 +62,7 @@ pub type Bill {
   pub readonly listed: List<Amount>,  // each line before any discount
   pub readonly spreads: List<Spread>,
   pub readonly charges: List<Charge>,
-  pub readonly document: Document,
+  pub readonly document: Document,  // with its tax rounded by line
 }
   claim @document.rows.size == @charges.size
   claim every index, charge in @charges {

@@ -109,7 +109,7 @@ spec fn credits_items(
   }
 }
 
-// Prices an invoice's credit notes, in the order that they were issued.
+// Prices an invoice's credit notes, in the order that they were issued, with tax rounded by line.
 pub fn issue(bill: Bill, notes: [CreditNote]) -> List<Document> {
   // However the units are split among notes, what was sold can be credited, and nothing else.
   claim never panics

@@ -11,6 +11,9 @@ pub fn Rate.text(self) -> Text {
   }
 }
 
+// Whether tax is rounded on each line, or once for each group of lines that share a rate.
+pub type Rounding = line | rate
+
 pub spec fn is_tax_on(tax: Amount, amount: Amount, rate: Rate, includes_tax: Bool) -> Bool {
   match rate {
     :exempt => tax == 0
