@@ -1,4 +1,5 @@
 // Accounts for the difference between a document's old figures and its corrected ones.
+import ./books { Taxed }
 import ./document { Column, Document, Figures, add_up, cents }
 import ./legacy { Priced }
 
@@ -7,7 +8,8 @@ pub type Step =
   | discount(Int)  // by its index in the invoice
   | part_returned  // how much of a line a credit note is for
   | adding_up
-  | tax
+  | tax  // rounded by line
+  | tax_by_rate
 
 // The figures once `step` and all before it are done the new way, and the rest the old way.
 pub data Stage { step: Step, priced: Priced }
@@ -68,11 +70,12 @@ fn Account.move_to(edit self, step: Step, priced: Priced) {
 }
 
 // Gives each step the pennies by which its stage differs from the one before. `stages` are those
-// that need the older routine. After them, the totals and then the tax are done the new way.
-pub fn Account.new(original: Priced, stages: [Stage], document: Document) -> Account {
-  require original.rows.size == document.rows.size
+// that need the older routine. After them, the totals and then the tax are done the new way,
+// which leads to the by-line figures. The last step goes from those to the ones that are printed.
+pub fn Account.new(original: Priced, stages: [Stage], taxed: Taxed) -> Account {
+  require original.rows.size == taxed.document.rows.size
 
-  claim starts_at(result, original) and ends_at(result, document)
+  claim starts_at(result, original) and ends_at(result, taxed.document)
 
   var account = Account {
     rows: original.rows.map(row => Trail(row)),
@@ -84,7 +87,11 @@ pub fn Account.new(original: Priced, stages: [Stage], document: Document) -> Acc
   // This comes before tax, so that a penny that tax moves on a line is also tax's in the totals.
   account.totals.move_to(:adding_up, add_up(account.rows.map(trail => trail.end)))
 
-  rows = document.rows.map(row => row.figures)
-  account.move_to(:tax, Priced { rows, totals: document.totals })
+  account.move_to(:tax, figures_on(taxed.by_line))
+  account.move_to(:tax_by_rate, figures_on(taxed.document))
   account
+}
+
+fn figures_on(document: Document) -> Priced {
+  Priced { rows: document.rows.map(row => row.figures), totals: document.totals }
 }

@@ -3,8 +3,8 @@
 // runs is that step's doing, even if it shows up later, as when a penny of discount moves the tax.
 import ./account { Account, Stage, ends_at, starts_at }
 import ./bill { Bill }
+import ./books { Books }
 import ./discounts { left_after }
-import ./document { Document }
 import ./invoice { Invoice }
 import ./legacy { Legacy, OldInvoice, OldSpread }
 
@@ -15,23 +15,24 @@ pub data Comparison {
   credit_notes: List<Account>,
 }
 
-// `notes` are the invoice's credit notes, corrected.
-pub fn compare(invoice: Invoice, bill: Bill, notes: [Document]) -> Comparison {
+pub fn compare(invoice: Invoice, bill: Bill, books: Books) -> Comparison {
   // Each account starts at what the older routine, left to itself, gave for that document.
   claim before Legacy.price(asked) { identical(asked, invoice) }
   claim if succeeds {
     last Legacy.price returned priced
-      and priced.size > notes.size
+      and priced.size > books.credit_notes.size
       and starts_at(result.invoice, priced[0])
       and every at, each in result.credit_notes { starts_at(each, priced[at + 1]) }
   }
 
   // Every document has an account, which ends at its own corrected figures.
   claim if succeeds {
-    ends_at(result.invoice, bill.document)
-      and result.credit_notes.size == notes.size
-      and every at, note in notes { ends_at(result.credit_notes[at], note) }
+    ends_at(result.invoice, books.invoice.document)
+      and result.credit_notes.size == books.credit_notes.size
+      and every at, note in books.credit_notes { ends_at(result.credit_notes[at], note.document) }
   }
+
+  notes = books.credit_notes
 
   // Both lists have the invoice first, and then its credit notes.
   originals = Legacy.price(invoice)
@@ -53,7 +54,7 @@ pub fn compare(invoice: Invoice, bill: Bill, notes: [Document]) -> Comparison {
   }
 
   amounts = notes.map(note => {
-    note.rows.map(row => bill.charges[row.line - 1].amount_in(row.figures))
+    note.by_line.rows.map(row => bill.charges[row.line - 1].amount_in(row.figures))
   })
 
   for at, priced in Legacy.price_credits(invoice, amounts) {
@@ -62,7 +63,7 @@ pub fn compare(invoice: Invoice, bill: Bill, notes: [Document]) -> Comparison {
 
   Comparison {
     old_spreads,
-    invoice: Account(originals[0], stages[0], bill.document),
+    invoice: Account(originals[0], stages[0], books.invoice),
     credit_notes: List.filled_by(
       notes.size,
       at => Account(originals[at + 1], stages[at + 1], notes[at]),

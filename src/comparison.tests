@@ -1,11 +1,10 @@
 import ./account { Move, Step, Trail }
-import ./credits
 import ./document { Figures }
 import ./samples { invoice_of, line, notes_of, offer }
 
 fn compared(invoice: Invoice) -> Comparison {
   bill = Bill(invoice, legacy.tax_rates(invoice))
-  compare(invoice, bill, credits.issue(bill, invoice.credit_notes))
+  compare(invoice, bill, Books(bill, invoice.credit_notes, :line))
 }
 
 fn steps(trail: Trail) -> List<Step> { trail.moves.map(move => move.step) }

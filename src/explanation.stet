@@ -2,24 +2,26 @@
 import unicode
 import ./account { Account, Move, Step, Trail, ends_at }
 import ./bill { Bill, Charge }
+import ./books { Taxed }
 import ./comparison { Comparison }
 import ./discounts { left_after }
-import ./document { Document, Figures, Row, add_up }
+import ./document { Figures, Row, add_up }
+import ./groups { Group }
 import ./invoice { Invoice }
 import ./money { Amount, Money, fraction, hundred_percent, percent_text, written }
 import ./report { figure_cells }
-import ./tax { tax_on }
+import ./tax
 
 // What the reasons for an invoice's differences, and its credit notes', are drawn from.
 pub data Explainer { invoice: read Invoice, bill: read Bill, compared: read Comparison }
 
-pub fn Explainer.text(self, document: Document, account: Account) -> Text {
-  proved require ends_at(account, document)
+pub fn Explainer.text(self, taxed: Taxed, account: Account) -> Text {
+  proved require ends_at(account, taxed.document)
 
   var cells = List<List<Text>>()
   for index, trail in account.rows {
-    row = document.rows[index]
-    cells.append(@trail_cells("Line {row.line}", trail, move => @row_reason(row, move)))
+    row = taxed.document.rows[index]
+    cells.append(@trail_cells("Line {row.line}", trail, move => @row_reason(taxed, row, move)))
   }
 
   cells.append(@trail_cells("Totals", account.totals, move => @totals_reason(account, move)))
@@ -74,15 +76,17 @@ fn Explainer.step_name(self, step: Step) -> Text {
     :part_returned => "Part returned"
     :adding_up => "Adding up"
     :tax => "Tax"
+    :tax_by_rate => "Tax by rate"
   }
 }
 
-fn Explainer.row_reason(self, row: Row, move: Move) -> Text {
+fn Explainer.row_reason(self, taxed: Taxed, row: Row, move: Move) -> Text {
   charge = @bill.charges[row.line - 1]
   match move.step {
     :discount(index) => @share_reason(index, row.line)
     :part_returned => part_reason(charge, row)
     :tax => tax_reason(charge, row, move.change)
+    :tax_by_rate => rate_reason(taxed, charge, row, move.change)
     :adding_up => panic("adding up only moves the totals")
   }
 }
@@ -121,11 +125,8 @@ fn Explainer.share_reason(self, index: Int, line: Int) -> Text {
   }
 
   before = left_after(@bill.spreads[..index], @bill.listed)[line - 1]
-  exact = exactly(spread.amount, before.units, spread.base.units)
-  rounded_down = spread.amount.mul_div(before.units, spread.base.units, :floor)
-  spare = if share == rounded_down { "no spare cent" } else { "a spare cent" }
-  working = "its share of {written(spread.amount)} is {exact}: "
-    + "{written(share)} with {spare}, not {written(old_share)}"
+  working = "its share of {written(spread.amount)} is "
+    + sharing(spread.amount, before.units, spread.base.units, share, old_share)
 
   moved = @compared.invoice.rows[line - 1].change_at(:discount(index)).discount
   if moved == share - old_share { working } else { "{working}, and a later discount shifts too" }
@@ -139,19 +140,44 @@ fn part_reason(charge: Charge, row: Row) -> Text {
 }
 
 fn tax_reason(charge: Charge, row: Row, change: Figures) -> Text {
-  :percent(percent) = charge.rate else panic("neither routine taxes an exempt line")
   amount = fraction(charge.amount, row.earlier + row.quantity, charge.quantity)
-  relation = if charge.includes_tax { "included in" } else { "of" }
-  working = "{percent_text(percent)} {relation} {written(amount)} is "
-    + rounding(amount, percent.units, tax.divisor(percent, charge.includes_tax))
-    + less_earlier(row, charge.for_units(row.earlier).tax)
+  working =
+    tax_working(charge.group(), amount) + less_earlier(row, charge.for_units(row.earlier).tax)
 
   if change.net + change.tax == change.total { return working }
   "{working}, and the older routine rounds net, tax and total separately"
 }
 
+fn rate_reason(taxed: Taxed, charge: Charge, row: Row, change: Figures) -> Text {
+  group = charge.group()
+  var working = tax_working(group, taxed.so_far[group])
+  if taxed.earlier.get(group) is some(earlier) { working += less(group.tax_on(earlier)) }
+
+  :percent(percent) = group.rate else panic("an exempt line has no tax to move")
+  amount = charge.amount_in(row.figures)
+  whole = tax.divisor(percent, group.includes_tax)
+  "{working}; its own tax is "
+    + sharing(amount, percent.units, whole, row.figures.tax, row.figures.tax - change.tax)
+}
+
+fn tax_working(group: Group, amount: Amount) -> Text {
+  :percent(percent) = group.rate else panic("neither routine taxes an exempt line")
+  relation = if group.includes_tax { "included in" } else { "of" }
+  "{percent_text(percent)} {relation} {written(amount)} is "
+    + rounding(amount, percent.units, tax.divisor(percent, group.includes_tax))
+}
+
 fn less_earlier(row: Row, credited: Money) -> Text {
-  if row.earlier == 0 { "" } else { ", less {written(credited)} credited before" }
+  if row.earlier == 0 { "" } else { less(credited) }
+}
+
+fn less(credited: Money) -> Text { ", less {written(credited)} credited before" }
+
+// Writes a fraction of an amount, the share that it became, and the one that it had before.
+fn sharing(amount: Amount, part: Int, whole: Int, share: Money, before: Money) -> Text {
+  rounded_down = amount.mul_div(part, whole, :floor)
+  spare = if share == rounded_down { "no spare cent" } else { "a spare cent" }
+  "{exactly(amount, part, whole)}: {written(share)} with {spare}, not {written(before)}"
 }
 
 // Writes a fraction of an amount, and what it's rounded to if it isn't whole cents.

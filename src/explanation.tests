@@ -1,16 +1,17 @@
+import ./books { Books }
 import ./comparison
-import ./credits
 import ./samples { invoice_of, line, notes_of, offer }
 import ./legacy
+import ./tax { Rounding }
 
 // The account of the invoice's last document, with each run of spaces shortened to one.
-fn explained(invoice: Invoice) -> Text {
+fn explained(invoice: Invoice, tax_rounding: Rounding = :line) -> Text {
   bill = Bill(invoice, legacy.tax_rates(invoice))
-  notes = credits.issue(bill, invoice.credit_notes)
-  compared = comparison.compare(invoice, bill, notes)
+  books = Books(bill, invoice.credit_notes, tax_rounding)
+  compared = comparison.compare(invoice, bill, books)
   explainer = Explainer { invoice, bill, compared }
   text = explainer.text(
-    notes.last() else bill.document,
+    books.credit_notes.last() else books.invoice,
     compared.credit_notes.last() else compared.invoice,
   )
   text.lines().map(each => each.words().list().join(" ")).join("\n")
@@ -124,4 +125,34 @@ test "credits whose tax moves alone, and whose net amount does" {
     Tax +0.01 follows from the lines
     Totals, corrected 0.00 8.98 1.79 10.77
     """
+}
+
+test "by rate, a last step leads on from the by-line figures" {
+  expect explained(invoice_of([line(0.12), line(0.12), line(0.12)]), :rate).lines()[1..8] == [
+    "Line 1, old 0.00 0.12 0.02 0.14",
+    "Tax by rate +0.01 +0.01 20% of 0.36 is 0.072: 0.07; its own tax is 0.024: 0.03 with a spare cent, not 0.02",
+    "Line 1, corrected 0.00 0.12 0.03 0.15",
+    "Totals, old 0.00 0.36 0.07 0.43",
+    "Adding up -0.01 -0.01 the totals are the sum of the rounded lines",
+    "Tax by rate +0.01 +0.01 follows from the lines",
+    "Totals, corrected 0.00 0.36 0.07 0.43",
+  ]
+}
+
+test "an earlier note in the group is mentioned, even if it credited nothing" {
+  invoice = invoice_of([line(0), line(0.12, 3)])
+  credit_notes = notes_of([[(1, 1)], [(2, 1), (2, 1)]])
+  expect explained(Invoice { ..invoice, credit_notes }, :rate).contains(
+    "20% of 0.24 is 0.048: 0.05, less 0.00 credited before; its own tax is 0.024: 0.03 with"
+  )
+}
+
+test "an earlier note in another group isn't mentioned, and nor is an item on the same note" {
+  invoice = invoice_of([line(1, includes_tax: true), line(0.12, 3)])
+  credit_notes = notes_of([[(1, 1)], [(2, 1), (2, 1)]])
+  text = explained(Invoice { ..invoice, credit_notes }, :rate)
+  expect text.contains("20% of 0.24 is 0.048: 0.05; its own tax is 0.024: 0.02 with no spare cent")
+
+  // The two items only swap a cent, so the step isn't listed in the totals.
+  expect text.count("Tax by rate") == 2
 }

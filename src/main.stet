@@ -8,6 +8,7 @@ import io
 import json
 import system
 import ./bill { Bill }
+import ./books { Books }
 import ./comparison
 import ./credits
 import ./discounts
@@ -59,18 +60,18 @@ fn corrected(source: [u8], documents_only: Bool, given_in: Map<Text, Text> = Map
   }
 
   bill = Bill(invoice, legacy.tax_rates(invoice))
-  notes = credits.issue(bill, invoice.credit_notes)
+  books = Books(bill, invoice.credit_notes, :line)
 
   var texts: List<Text> = [report.invoice_text(invoice, bill)]
   for index, note in invoice.credit_notes {
-    texts.push(report.credit_note_text(invoice, bill, note, notes[index]))
+    texts.push(report.credit_note_text(invoice, bill, note, books.credit_notes[index].document))
   }
 
   if not documents_only {
-    compared = comparison.compare(invoice, bill, notes)
+    compared = comparison.compare(invoice, bill, books)
     explainer = Explainer { invoice, bill, compared }
-    texts[0].add("\n{explainer.text(bill.document, compared.invoice)}")
-    for index, note in notes {
+    texts[0].add("\n{explainer.text(books.invoice, compared.invoice)}")
+    for index, note in books.credit_notes {
       texts[index + 1].add("\n{explainer.text(note, compared.credit_notes[index])}")
     }
   }
