@@ -3,6 +3,7 @@ import json { Json }
 import time
 import ./discounts { Discount }
 import ./money { Amount }
+import ./tax { Rounding }
 
 pub type Quantity = Int where it >= 1
 
@@ -26,13 +27,16 @@ pub type Items = List<Item> where it.size > 0, "a credit note needs an item"
 
 pub data CreditNote { number: Text, date: Date, items: Items }
 
-pub data Invoice is Json {
+pub data Invoice {
   number: Text,
   customer: Text,
   date: Date,
   country: Text,
   currency: Text,
+  tax_rounding: Rounding? = none,  // if there's none, the command line decides
   lines: Lines,
   discounts: List<Discount> = [],
   credit_notes: List<CreditNote> = [],
 }
+
+Invoice is Json { null_is_none = false }

@@ -1,4 +1,4 @@
-// penny [--documents-only] FILE...
+// penny [--documents-only] [--tax-by-rate] FILE...
 //
 // Reads invoices from JSON files, and prints them and their credit notes corrected, each
 // with an account of how it differs from the older routine's figures.
@@ -17,11 +17,13 @@ import ./invoice { Invoice }
 import ./legacy
 import ./money { max_amount, written }
 import ./report
+import ./tax { Rounding }
 
 // Corrects invoices, and traces each penny of difference from the older routine.
 data Options {
   files: Files,
   documents_only: Bool,  // leave out the account of the differences
+  tax_by_rate: Bool,     // round tax once for each rate, unless the file has a tax_rounding
 }
 
 type Files = List<cli.File> where it.size > 0
@@ -42,10 +44,16 @@ claim before print(next, _) {
 
 claim never uses Stdout except [print, cli.read, cli.report]
 
-// `given_in` has the file that each invoice number was printed from, earlier in this run.
-fn corrected(source: [u8], documents_only: Bool, given_in: Map<Text, Text> = Map()) -> Corrected {
+// `rounding` is for an invoice that doesn't choose its own. `given_in` has the file that each
+// invoice number was printed from, earlier in this run.
+fn corrected(
+  source: [u8],
+  documents_only: Bool,
+  rounding: Rounding = :line,
+  given_in: Map<Text, Text> = Map(),
+) -> Corrected {
   claim if succeeds {
-    every report.invoice_text(invoice, _) returned _ { invoice.number == result.number }
+    every report.invoice_text(invoice, _, _) returned _ { invoice.number == result.number }
   }
 
   // Credit notes are printed in date order, and none is dated before its invoice.
@@ -60,11 +68,11 @@ fn corrected(source: [u8], documents_only: Bool, given_in: Map<Text, Text> = Map
   }
 
   bill = Bill(invoice, legacy.tax_rates(invoice))
-  books = Books(bill, invoice.credit_notes, :line)
+  books = Books(bill, invoice.credit_notes, invoice.tax_rounding else rounding)
 
-  var texts: List<Text> = [report.invoice_text(invoice, bill)]
+  var texts: List<Text> = [report.invoice_text(invoice, bill, books.invoice)]
   for index, note in invoice.credit_notes {
-    texts.push(report.credit_note_text(invoice, bill, note, books.credit_notes[index].document))
+    texts.push(report.credit_note_text(invoice, bill, note, books.credit_notes[index]))
   }
 
   if not documents_only {
@@ -79,8 +87,9 @@ fn corrected(source: [u8], documents_only: Bool, given_in: Map<Text, Text> = Map
   Corrected { number: invoice.number, text: texts.join("\n") }
 }
 
-fn correct_file(file: cli.File, documents_only: Bool, given_in: Map<Text, Text>) -> Corrected {
-  corrected(io.read(file.path()), documents_only, given_in) catch e {
+fn correct_file(file: cli.File, options: Options, given_in: Map<Text, Text>) -> Corrected {
+  rounding: Rounding = if options.tax_by_rate { :rate } else { :line }
+  corrected(io.read(file.path()), options.documents_only, rounding, given_in) catch e {
     message: Text = match e {
       io.Error(error) => "{error.reason}"
       json.Error(error) => "{error}"
@@ -116,7 +125,7 @@ fn main() -> u8 {
   for file in options.files {
     invariant every print(earlier, _) returned _ { given_in.has(earlier.number) }
 
-    next = correct_file(file, options.documents_only, given_in) catch refusal {
+    next = correct_file(file, options, given_in) catch refusal {
       exit_code = io.report(1, "penny: {file}: {system.unquoted_line(refusal.message)}")
       continue
     }

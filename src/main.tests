@@ -357,3 +357,64 @@ test "invoices in yen and dinars are refused, and one in kronor is printed" with
     }
   })
 }
+
+// Invoices, and what the owner says that each run prints.
+const by_rate_files = embed "../test/by_rate/"
+
+fn by_rate_file(name: Str) -> Text {
+  (_, bytes) = by_rate_files.first_where(file => file.0 == name) else panic("there's no {name}")
+  bytes.utf8_lossy()
+}
+
+fn with_by_rate_files(scene: fn()) {
+  with_tool(() => {
+    for (name, bytes) in by_rate_files { write_file(name, bytes) }
+    scene()
+  })
+}
+
+table ByRate           | command: Str                  | output: Str {
+  spare_cent           | "small.json"                  | "small.txt"
+  file_outranks_option | "--documents-only --tax-by-rate silent.json line.json" | "silent.txt"
+  several_groups       | "--documents-only mixed.json" | "mixed.txt"
+  credit_notes         | "screws.json"                 | "screws.txt"
+  tax_included         | "--tax-by-rate cafe.json"     | "cafe.txt"
+  line_listed_twice    | "--documents-only twice.json" | "twice.txt"
+}
+
+test "an invoice that's rounded by rate is printed in full" with scenarios {
+  run = each(ByRate.all)
+  with_by_rate_files(() => {
+    expect run_command(run.command) == CommandResult { stdout: by_rate_file(run.output) }
+  })
+}
+
+test "any other tax_rounding refuses the file" with scenarios {
+  value = each(
+    `"total"`,
+    `"Rate"`,
+    `"rate "`,
+    `""`,
+    "null",
+    "true",
+    "1",
+    `["rate"]`,
+    `{"rate": null}`,
+    `{"rate": []}`,
+    `{"rate": {}}`,
+  )
+  with_by_rate_files(() => {
+    write_file("wrong.json", by_rate_file("wrong.json").replace(`"total"`, value))
+    run = run_command("wrong.json right.json")
+    expect run.exit_code == 1 and run.stdout == by_rate_file("right.txt")
+    expect run.stderr.starts_with(`penny: wrong.json: "tax_rounding`)
+  })
+}
+
+test "an invoice that chooses by line is printed as one that doesn't choose" with scenarios {
+  with_tool(() => {
+    write_file("line.json", bookshop.replace(`"lines"`, `"tax_rounding": "line", "lines"`))
+    expect run_command("{each("", "--tax-by-rate")} line.json")
+      == CommandResult { stdout: bookshop_output }
+  })
+}

@@ -2,41 +2,41 @@
 import printf
 import unicode
 import ./bill { Bill }
+import ./books { Taxed }
 import ./document { Document, Figures }
 import ./invoice { CreditNote, Invoice }
 import ./money { Money, written }
 import ./summary
+import ./tax { Rounding }
 
-pub fn invoice_text(invoice: Invoice, bill: Bill) -> Text {
+pub fn invoice_text(invoice: Invoice, bill: Bill, taxed: Taxed) -> Text {
   var sections: List<Text> = [
     heading(
       "Invoice {invoice.number}",
       "{invoice.customer}, {invoice.date}, in {invoice.currency}",
+      taxed.rounding,
     ),
-    rows_table(invoice, bill, bill.document),
+    rows_table(invoice, bill, taxed.document),
   ]
   if not invoice.discounts.is_empty() { sections.push(discounts_table(invoice, bill)) }
-  sections.push(rates_table(bill, bill.document))
+  sections.push(rates_table(bill, taxed.document))
   sections.join("\n")
 }
 
-pub fn credit_note_text(
-  invoice: Invoice,
-  bill: Bill,
-  note: CreditNote,
-  document: Document,
-) -> Text {
+pub fn credit_note_text(invoice: Invoice, bill: Bill, note: CreditNote, taxed: Taxed) -> Text {
   details =
     "{invoice.customer}, {note.date}, in {invoice.currency}, against invoice {invoice.number}"
   [
-    heading("Credit note {note.number}", details),
-    rows_table(invoice, bill, document),
-    rates_table(bill, document),
+    heading("Credit note {note.number}", details, taxed.rounding),
+    rows_table(invoice, bill, taxed.document),
+    rates_table(bill, taxed.document),
   ].join("\n")
 }
 
-fn heading(title: Str, details: Str) -> Text {
-  "=== {printf.replace_control_chars(title)} ===\n{printf.replace_control_chars(details)}\n"
+fn heading(title: Str, details: Str, rounding: Rounding) -> Text {
+  ending = if rounding is :rate { ", tax rounded by rate" } else { "" }
+  "=== {printf.replace_control_chars(title)} ===\n"
+    + "{printf.replace_control_chars(details)}{ending}\n"
 }
 
 fn rows_table(invoice: Invoice, bill: Bill, document: Document) -> Text {

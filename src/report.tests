@@ -1,4 +1,4 @@
-import ./credits
+import ./books { Books }
 import ./samples { invoice_of, line, notes_of }
 
 // Lines 1, 3 and 6 share a rate, though line 3's price includes its tax.
@@ -13,7 +13,7 @@ fn mixed_rates() -> (Invoice, Bill) {
 
 test "an invoice's summary adds up the lines at each rate, and keeps exempt apart from 0%" {
   (invoice, bill) = mixed_rates()
-  expect invoice_text(invoice, bill).lines().last_items(5) == [
+  expect invoice_text(invoice, bill, Books(bill, [], :line).invoice).lines().last_items(5) == [
     "Rate      Net   Tax",
     "20%     26.00  5.20",
     "5%       4.00  0.20",
@@ -25,7 +25,7 @@ test "an invoice's summary adds up the lines at each rate, and keeps exempt apar
 test "a credit note's summary has just what it credits, at the rates of those lines" {
   (invoice, bill) = mixed_rates()
   notes = notes_of([[(2, 1), (1, 1), (3, 1), (1, 1)]])
-  text = credit_note_text(invoice, bill, notes[0], credits.issue(bill, notes)[0])
+  text = credit_note_text(invoice, bill, notes[0], Books(bill, notes, :line).credit_notes[0])
   expect text.lines().last_items(3)
     == ["Rate    Net   Tax", "5%     4.00  0.20", "20%   25.00  5.00"]
 }

@@ -1,0 +1,8 @@
+{
+  "number": "R4", "customer": "Mill Lane Stores", "date": "2026-03-02", "country": "GB", "currency": "GBP", "tax_rounding": "total",
+  "lines": [
+    {"description": "Clip", "category": "standard", "unit_price": 0.12},
+    {"description": "Pin", "category": "standard", "unit_price": 0.12},
+    {"description": "Tack", "category": "standard", "unit_price": 0.12}
+  ]
+}
