@@ -4,7 +4,7 @@
 The corrected figures are compared with a plain model in exact fractions, and the old ones with the
 older module, called directly. The model works out each step's pennies and its reason. Apart from
 that, a step may only be named if it could have caused a difference, and each reason has to bear out
-the pennies that are printed beside it.
+the pennies that are printed beside it. Invoices are run by line, and then by rate.
 """
 
 import json
@@ -19,6 +19,7 @@ from fractions import Fraction
 from itertools import pairwise
 from math import floor
 from pathlib import Path
+from string import ascii_uppercase
 
 sys.dont_write_bytecode = True
 sys.path.insert(0, str(Path(__file__).resolve().parent.parent / "legacy"))
@@ -55,7 +56,7 @@ seen = Counter()
 Charge = namedtuple("Charge", "description unit_price quantity percent includes_tax amount")
 Spread = namedtuple("Spread", "amount weights shares left old_amount old_shares")
 Row = namedtuple("Row", "index units earlier figures")
-Case = namedtuple("Case", "invoice spreads charges documents")
+Case = namedtuple("Case", "invoice spreads charges by_line documents is_by_rate")
 
 
 def nearest(cents):
@@ -107,6 +108,53 @@ def figures(charge, units):
     return [charge.unit_price * units - amount, net, tax, net + tax]
 
 
+def group_of(charge):
+    return charge.percent, charge.includes_tax
+
+
+def price_on(charge, row):
+    """Returns the row's price after discounts."""
+    return charge.unit_price * row.units - row.figures[0]
+
+
+def in_group(charge, charges, rows):
+    return [row for row in rows if group_of(charges[row.index]) == group_of(charge)]
+
+
+def group_price(charge, charges, rows):
+    return sum(price_on(charges[row.index], row) for row in in_group(charge, charges, rows))
+
+
+def group_tax(charge, charges, rows):
+    return sum(row.figures[2] for row in in_group(charge, charges, rows))
+
+
+def round_by_rate(charges, rows, earlier):
+    """Returns the rows with tax rounded by rate. `earlier` has the rows of the credit notes before them."""
+    own = [charges[row.index] for row in rows]
+    exact = [exact_tax(charge, price_on(charge, row)) for charge, row in zip(own, rows)]
+    taxes = [floor(tax) for tax in exact]
+    for charge in own:
+        so_far = nearest(exact_tax(charge, group_price(charge, charges, earlier + rows)))
+        members = [at for at, other in enumerate(own) if group_of(other) == group_of(charge)]
+        while sum(taxes[at] for at in members) < so_far - group_tax(charge, charges, earlier):
+            taxes[max(members, key=lambda at: exact[at] - taxes[at])] += 1
+
+    rounded = []
+    for charge, row, tax in zip(own, rows, taxes):
+        net = price_on(charge, row) - (tax if charge.includes_tax else 0)
+        rounded.append(row._replace(figures=[row.figures[0], net, tax, net + tax]))
+    return rounded
+
+
+def by_rate(case):
+    charged, *notes = case.by_line
+    credited = []
+    for rows in notes:
+        credited.append(round_by_rate(case.charges, rows, sum(credited, [])))
+    return case._replace(documents=[round_by_rate(case.charges, charged, []), *credited], is_by_rate=True)
+
+
 def random_day(country):
     """Returns a day that has rates, and most often one on which they change, or the day before."""
     starts = [date.fromisoformat(start) for start in RATES[country]["standard"]]
@@ -152,19 +200,21 @@ def random_notes(charges, day):
     return notes, documents
 
 
-def random_case(number):
+def random_case(number, is_crowded=False):
+    """A crowded invoice has more lines and just one category, so that its groups are long."""
     country = rng.choice(list(RATES))
     day = random_day(country)
     top = rng.choice([5, 300, 100_000, 10**12])
+    categories = [rng.choice([*RATES[country]])] if is_crowded else [*RATES[country], "exempt"]
     lines = [
         {
             "description": f"Item {letter}",
-            "category": rng.choice([*RATES[country], "exempt"]),
+            "category": rng.choice(categories),
             "unit_price": rng.randint(0, top) / 100,
             "quantity": rng.randint(1, 7),
             "includes_tax": rng.random() < 0.4,
         }
-        for letter in "ABCDEFGH"[: rng.randint(1, 8)]
+        for letter in ascii_uppercase[: rng.randint(1, 26 if is_crowded else 8)]
     ]
     listed = [cents(line["unit_price"]) * line["quantity"] for line in lines]
     discounts, spreads = random_discounts(listed)
@@ -185,7 +235,7 @@ def random_case(number):
 
     header = {"number": number, "customer": "Ann", "date": str(day), "country": country, "currency": "EUR"}
     invoice = {**header, "lines": lines, "discounts": discounts, "credit_notes": notes}
-    return Case(invoice, spreads, charges, [charged, *credited])
+    return Case(invoice, spreads, charges, [charged, *credited], [charged, *credited], is_by_rate=False)
 
 
 def step_name(case, step):
@@ -202,6 +252,8 @@ def suspects(case):
     # They can only disagree on tax of exactly half a cent.
     if any(exact_tax(charge, charge.amount) % 1 == HALF for charge in case.charges):
         steps.add("Tax")
+    if case.is_by_rate:
+        steps.add("Tax by rate")
     return steps
 
 
@@ -209,12 +261,13 @@ def rate_name(charge):
     return "exempt" if charge.percent is None else f"{charge.percent}%"
 
 
-def heading(invoice, at):
+def heading(case, at):
     """`at` is 0 for the invoice, and counts its credit notes from 1."""
+    invoice, ending = case.invoice, ", tax rounded by rate" if case.is_by_rate else ""
     if at == 0:
-        return [[f"=== Invoice {invoice['number']} ==="], [f"Ann, {invoice['date']}, in EUR"]]
+        return [[f"=== Invoice {invoice['number']} ==="], [f"Ann, {invoice['date']}, in EUR{ending}"]]
     note = invoice["credit_notes"][at - 1]
-    details = f"Ann, {note['date']}, in EUR, against invoice {invoice['number']}"
+    details = f"Ann, {note['date']}, in EUR, against invoice {invoice['number']}{ending}"
     return [[f"=== Credit note {note['number']} ==="], [details]]
 
 
@@ -279,15 +332,15 @@ def stages(case):
         for by_step, rows in zip(staged, billing.documents(old, *rest), strict=True):
             by_step[index] = in_cents(rows)
 
-    for by_step, rows, items in zip(staged[1:], case.documents[1:], old["credit_notes"], strict=True):
+    for by_step, rows, items in zip(staged[1:], case.by_line[1:], old["credit_notes"], strict=True):
         parts = [(case.charges[row.index].unit_price * row.units - row.figures[0]) / 100 for row in rows]
         by_step["Part returned"] = in_cents(billing.figures(old, items, parts))
 
-    for by_step, rows in zip(staged, case.documents, strict=True):
+    for by_step, by_line, corrected in zip(staged, case.by_line, case.documents, strict=True):
         *so_far, _ = list(by_step.values())[-1]
-        corrected = [row.figures for row in rows]
         by_step["Adding up"] = [*so_far, add_up(so_far)]
-        by_step["Tax"] = [*corrected, add_up(corrected)]
+        for step, rows in [("Tax", by_line), ("Tax by rate", corrected)]:
+            by_step[step] = [*(row.figures for row in rows), add_up(row.figures for row in rows)]
     return staged
 
 
@@ -318,6 +371,26 @@ def share_reason(spread, index, moved):
     return f"its share of {written(spread.amount)} is {exactly(exact)}: {outcome}"
 
 
+def tax_working(charge, amount):
+    relation = "included in" if charge.includes_tax else "of"
+    return f"{charge.percent}% {relation} {written(amount)} is {rounding(exact_tax(charge, amount))}"
+
+
+def rate_reason(case, document, at):
+    """`document` is 0 for the invoice, and counts its credit notes from 1. `at` is the row's index."""
+    rows, earlier = case.documents[document], sum(case.documents[1:document], [])
+    charge, tax = case.charges[rows[at].index], rows[at].figures[2]
+    working = tax_working(charge, group_price(charge, case.charges, earlier + rows))
+    if in_group(charge, case.charges, earlier):
+        credited = group_tax(charge, case.charges, earlier)
+        seen["a group's earlier tax" if credited else "a group's earlier 0.00"] += 1
+        working += f", less {written(credited)} credited before"
+
+    exact = exact_tax(charge, price_on(charge, rows[at]))
+    outcome = f"{written(tax)} with {'a' if tax > exact else 'no'} spare cent"
+    return f"{working}; its own tax is {exactly(exact)}: {outcome}, not {written(case.by_line[document][at].figures[2])}"
+
+
 def row_reason(case, row, step, change, invoice_changes):
     if isinstance(step, int):
         return share_reason(case.spreads[step], row.index, invoice_changes[step][row.index][0])
@@ -327,9 +400,7 @@ def row_reason(case, row, step, change, invoice_changes):
         working = f"{units}/{charge.quantity} of {written(charge.amount)} is {rounding(exact_part(charge, units))}"
         credited = nearest(exact_part(charge, row.earlier))
     else:
-        amount = nearest(exact_part(charge, units))
-        relation = "included in" if charge.includes_tax else "of"
-        working = f"{charge.percent}% {relation} {written(amount)} is {rounding(exact_tax(charge, amount))}"
+        working = tax_working(charge, nearest(exact_part(charge, units)))
         _, _, credited, _ = figures(charge, row.earlier)
     if row.earlier:
         working += f", less {written(credited)} credited before"
@@ -369,22 +440,24 @@ def changes(by_step):
     }
 
 
-def trails(case, rows, by_step, invoice_changes):
+def trails(case, document, by_step, invoice_changes):
     """Returns the account's blocks: one for each row that any step moves, and one for the totals."""
     blocks = []
-    for at, row in enumerate([*rows, None]):
+    for at, row in enumerate([*case.documents[document], None]):
         moves = []
         for step, moved in changes(by_step).items():
             if any(moved[at]):
-                if row:
+                if step == "Tax by rate":
+                    reason = rate_reason(case, document, at) if row else "follows from the lines"
+                elif row:
                     reason = row_reason(case, row, step, moved[at], invoice_changes)
                 else:
                     reason = totals_reason(case, step, moved)
                 moves.append((step_name(case, step), moved[at], reason))
         if moves:
             name = f"Line {row.index + 1}" if row else "Totals"
-            start, end = (f"{name}, old", by_step["old"][at], ""), (f"{name}, corrected", by_step["Tax"][at], "")
-            blocks.append([start, *moves, end])
+            start, end = by_step["old"][at], by_step["Tax by rate"][at]
+            blocks.append([(f"{name}, old", start, ""), *moves, (f"{name}, corrected", end, "")])
     return blocks
 
 
@@ -433,10 +506,28 @@ def explains_tax(reason, change, end):
     return tax != 0 and change in ([0, 0, tax, tax], [0, -tax, tax, 0])
 
 
+def explains_rate(reason, change, end):
+    """The step moves a cent of tax, from the by-line figure to the line's own tax rounded down or up."""
+    found = re.fullmatch(r".*; its own tax is ([\d,]+\.\d\d)\S+: (\S+) with (a|no) spare cent, not (\S+)", reason)
+    rounded_down, tax, by_line = (cents(found[group]) for group in (1, 2, 4))
+    moved = tax - by_line
+    return (
+        end[2] == tax == rounded_down + (found[3] == "a")
+        and abs(moved) == 1
+        and change in ([0, 0, moved, moved], [0, -moved, moved, 0])
+    )
+
+
 def check_reasons(blocks, is_invoice, discount_count):
     """Reads each reason as an accountant would, against nothing but the printed figures."""
     line_moves = [move for block in blocks if block[0][0].startswith("Line") for move in block]
     for (label, _, _), *moves, (_, end, _) in blocks:
+        # The other steps lead to the figures that this one starts from.
+        if moves[-1][0] == "Tax by rate" and label.startswith("Line"):
+            _, change, reason = moves.pop()
+            assert explains_rate(reason, change, end), (label, change, reason)
+            end = [figure - moved for figure, moved in zip(end, change)]
+
         for step, change, reason in moves:
             lines = add_up([[0] * 4, *(each for other, each, _ in line_moves if other == step)])
             working = reason.removesuffix(SEPARATELY)
@@ -460,13 +551,13 @@ def check_reasons(blocks, is_invoice, discount_count):
 
 def check_document(text, case, at, staged, allowed_steps):
     rows, old = case.documents[at], staged[at]["old"]
-    tables = [heading(case.invoice, at), rows_table(case, rows), rates_table(case, rows)]
+    tables = [heading(case, at), rows_table(case, rows), rates_table(case, rows)]
     if at == 0 and case.spreads:
         tables.insert(2, discounts_table(case))
     sections = text.strip().split("\n\n")
     assert [read_cells(section) for section in sections[: len(tables)]] == tables
     blocks = read_trails(text)
-    assert blocks == trails(case, rows, staged[at], changes(staged[0]))
+    assert blocks == trails(case, at, staged[at], changes(staged[0]))
     assert "\n".join(sections[len(tables) + 1 :]).splitlines() == old_gaps(old)
 
     # The rest doesn't rely on the model's stages and reasons, which share their idea with the program's.
@@ -478,7 +569,7 @@ def check_document(text, case, at, staged, allowed_steps):
         steps = [step for step, _, _ in moves]
         assert add_up([start, *(change for _, change, _ in moves)]) == end
         assert len(set(steps)) == len(steps) and set(steps) <= allowed_steps
-        seen.update(step.split()[0] for step in steps)
+        seen.update("by rate" if step == "Tax by rate" else step.split()[0] for step in steps)
         if start != end:
             explained.append((label, start, end))
 
@@ -488,28 +579,63 @@ def check_document(text, case, at, staged, allowed_steps):
     return printed[-1]
 
 
+def printed_groups(text):
+    """Adds up a printed document's rows by what's in their Rate column, such as "incl. 20%"."""
+    groups = {}
+    for *_, rate, discount, net, tax, total in read_cells(text.split("\n\n")[1])[1:-1]:
+        figures = [cents(cell) for cell in (discount, net, tax, total)]
+        assert min(figures) >= 0
+        groups[rate] = add_up([groups.get(rate, [0] * 4), figures])
+    return groups
+
+
+def check_groups(parts):
+    """Multiplies each group's printed amount by its rate, as a customer would, with no help from the model."""
+
+    def is_rounded_once(rate, net, tax, total):
+        percent = 0 if "exempt" in rate else Fraction(rate.split()[-1].rstrip("%"))
+        return tax == nearest(total * percent / (100 + percent) if "incl." in rate else net * percent / Fraction(100))
+
+    charged, *notes = map(printed_groups, parts)
+    credited = {rate: [0] * 4 for rate in charged}
+    for note in notes:
+        for rate, figures in note.items():
+            credited[rate] = add_up([credited[rate], figures])
+            assert is_rounded_once(rate, *credited[rate][1:])
+    assert credited == charged
+
+
+def check_run(cases, options):
+    for at, case in enumerate(cases):
+        Path(f"{at}.json").write_text(json.dumps(case.invoice))
+    command = [os.environ["PROGRAM"], *options, *(f"{at}.json" for at in range(len(cases)))]
+    output = subprocess.run(command, stdout=subprocess.PIPE, text=True, check=True).stdout
+
+    for text, case in zip(re.split(r"\n(?==== Invoice)", output), cases, strict=True):
+        try:
+            allowed = suspects(case)
+            totals = []
+            parts = re.split(r"\n(?==== Credit note)", text)
+            staged = stages(case)
+            assert len(parts) == len(staged)
+            for at, part in enumerate(parts):
+                totals.append(check_document(part, case, at, staged, allowed))
+                allowed |= {"Part returned", "Tax"}
+            assert add_up(totals[1:]) == totals[0]
+            if case.is_by_rate:
+                check_groups(parts)
+        except AssertionError:
+            print(json.dumps(case.invoice), text, sep="\n")
+            raise
+
+
 cases = [random_case(f"INV-{at}") for at in range(2500)]
-for at, case in enumerate(cases):
-    Path(f"{at}.json").write_text(json.dumps(case.invoice))
-command = [os.environ["PROGRAM"], *(f"{at}.json" for at in range(len(cases)))]
-output = subprocess.run(command, stdout=subprocess.PIPE, text=True, check=True).stdout
-
-for text, case in zip(re.split(r"\n(?==== Invoice)", output), cases, strict=True):
-    try:
-        allowed = suspects(case)
-        totals = []
-        parts = re.split(r"\n(?==== Credit note)", text)
-        staged = stages(case)
-        assert len(parts) == len(staged)
-        for at, part in enumerate(parts):
-            totals.append(check_document(part, case, at, staged, allowed))
-            allowed |= {"Part returned", "Tax"}
-        assert add_up(totals[1:]) == totals[0]
-    except AssertionError:
-        print(json.dumps(case.invoice), text, sep="\n")
-        raise
-
+check_run(cases, [])
 assert all(seen[kind] > 100 for kind in ["Discount", "Part", "Adding", "Tax", "a change of rate"]), seen
 assert seen["separate rounding"] > 20, seen
 assert all(seen[kind] > 20 for kind in ["a knock-on", "a percentage", "a knock-on in the totals"]), seen
 assert seen["the totals' own rounding"] > 20 and seen["a share and a knock-on"] > 0, seen
+
+crowded = [random_case(f"LONG-{at}", is_crowded=True) for at in range(200)]
+check_run([by_rate(case) for case in cases[:1000] + crowded], ["--tax-by-rate"])
+assert seen["by rate"] > 100 and seen["a group's earlier tax"] > 100 and seen["a group's earlier 0.00"] > 20, seen
