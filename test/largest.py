@@ -1,9 +1,10 @@
 #!/usr/bin/env python3
-"""Runs the built program on a very long invoice whose prices come to exactly the limit."""
+"""Runs the built program on a very long invoice whose prices come to exactly the limit, by line and by rate."""
 
 import json
 import os
 import subprocess
+import time
 from decimal import Decimal
 from pathlib import Path
 
@@ -45,9 +46,25 @@ invoice = {
     ],
 }
 Path("largest.json").write_text(json.dumps(invoice))
-output = subprocess.run([os.environ["PROGRAM"], "largest.json"], stdout=subprocess.PIPE, text=True, check=True).stdout
 
-rows = (row.split() for row in output.splitlines())
-charged, *credited = [[Decimal(cell.replace(",", "")) for cell in row[1:]] for row in rows if row[:1] == ["Totals"]]
-assert len(credited) == len(invoice["credit_notes"])
-assert [sum(column) for column in zip(*credited)] == charged
+
+def run(*options):
+    """Checks that the credit notes return what was charged, and returns the output and the time it took."""
+    start = time.monotonic()
+    command = [os.environ["PROGRAM"], *options, "largest.json"]
+    output = subprocess.run(command, stdout=subprocess.PIPE, text=True, check=True).stdout
+    seconds = time.monotonic() - start
+
+    rows = (row.split() for row in output.splitlines())
+    charged, *credited = [[Decimal(cell.replace(",", "")) for cell in row[1:]] for row in rows if row[:1] == ["Totals"]]
+    assert len(credited) == len(invoice["credit_notes"])
+    assert [sum(column) for column in zip(*credited)] == charged
+    return output, seconds
+
+
+_, by_line = run()
+output, by_rate = run("--tax-by-rate")
+assert "Tax by rate" in output
+
+# The two take about as long. The margin is for a machine that's busy during just one of them.
+assert by_rate < 3 * by_line, (by_rate, by_line)
