@@ -64,6 +64,7 @@ pub type Bill {
   pub readonly charges: List<Charge>,
   pub readonly document: Document,  // with its tax rounded by line
 }
+  claim @charges.sum(charge => charge.amount.units) <= max_amount.units
   claim @document.rows.size == @charges.size
   claim every index, charge in @charges {
     @document.rows[index] == Row {
@@ -160,6 +161,8 @@ pub fn Bill.new(invoice: Invoice, rates: [Rate]) -> Bill {
     invariant document.totals.discount.units
       == listed[..index].sum(amount => amount.units) - left[..index].sum(amount => amount.units)
     invariant document.rows.size == index
+    invariant charges.sum(charge => charge.amount.units)
+      == left[..index].sum(amount => amount.units)
     invariant 0 <= document.totals.discount.units <= listed[..index].sum(amount => amount.units)
     invariant 0 <= document.totals.net.units <= listed[..index].sum(amount => amount.units)
     invariant 0 <= document.totals.tax.units <= listed[..index].sum(amount => amount.units)

@@ -20,23 +20,23 @@ spec fn units_on(items: [Item], line: Int) -> Int {
   items.sum(item => if item.line == line { item.quantity } else { 0 })
 }
 
-spec fn credit_on(rows: [Row], line: Int, column: Column) -> Int {
+pub spec fn credit_on(rows: [Row], line: Int, column: Column) -> Int {
   rows.sum(row => if row.line == line { cents(row.figures, column) } else { 0 })
 }
 
 // How many units of a line the notes ask to credit.
-spec fn units_returned(notes: [CreditNote], line: Int) -> Int {
+pub spec fn units_returned(notes: [CreditNote], line: Int) -> Int {
   claim result >= 0
 
   notes.sum(note => units_on(note.items, line))
 }
 
 // How many cents the priced notes give back for a line, in one column.
-spec fn credited(documents: [Document], line: Int, column: Column) -> Int {
+pub spec fn credited(documents: [Document], line: Int, column: Column) -> Int {
   documents.sum(each => credit_on(each.rows, line, column))
 }
 
-spec fn never_charges(document: Document) -> Bool {
+pub spec fn never_charges(document: Document) -> Bool {
   every row in document.rows {
     row.figures.discount >= 0 and row.figures.net >= 0 and row.figures.tax >= 0
   }
@@ -71,7 +71,7 @@ spec fn are_in_date_order(notes: [CreditNote], invoiced: Date) -> Bool {
 }
 
 // Says that the notes have different numbers, are in date order, and credit only what was sold.
-spec fn are_valid(notes: [CreditNote], bill: Bill) -> Bool {
+pub spec fn are_valid(notes: [CreditNote], bill: Bill) -> Bool {
   has_distinct_numbers(notes)
     and are_in_date_order(notes, bill.date)
     and (every note in notes, item in note.items { 1 <= item.line <= bill.charges.size })

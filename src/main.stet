@@ -62,6 +62,15 @@ fn corrected(
       and every report.credit_note_text(_, _, earlier, _) returned _ { earlier.date <= note.date }
   }
 
+  // The file's rounding outranks the option, and its credit notes follow it.
+  claim before report.invoice_text(invoice, _, taxed) {
+    taxed.rounding == (invoice.tax_rounding else rounding)
+  }
+
+  claim before report.credit_note_text(invoice, _, _, taxed) {
+    taxed.rounding == (invoice.tax_rounding else rounding)
+  }
+
   invoice = json.decode_strict<Invoice>(source)
   if given_in.get(invoice.number) is some(file) {
     fail AlreadyGiven { number: invoice.number, file }

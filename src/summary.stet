@@ -8,7 +8,7 @@ spec fn is_taxed_at(row: Row, rate: Rate, charges: [Charge]) -> Bool {
 }
 
 // How many cents the rows at one rate come to, in one column.
-spec fn sum_at(rate: Rate, rows: [Row], charges: [Charge], column: Column) -> Int {
+pub spec fn sum_at(rate: Rate, rows: [Row], charges: [Charge], column: Column) -> Int {
   rows.sum(row => if is_taxed_at(row, rate, charges) { cents(row.figures, column) } else { 0 })
 }
 
