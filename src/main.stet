@@ -62,13 +62,17 @@ fn corrected(
       and every report.credit_note_text(_, _, earlier, _) returned _ { earlier.date <= note.date }
   }
 
-  // The file's rounding outranks the option, and its credit notes follow it.
+  // Each document is laid out with its own figures, rounded as the file says if it says at all.
   claim before report.invoice_text(invoice, _, taxed) {
     taxed.rounding == (invoice.tax_rounding else rounding)
+      and last Books.new returned books
+      and identical(taxed, books.invoice)
   }
 
   claim before report.credit_note_text(invoice, _, _, taxed) {
     taxed.rounding == (invoice.tax_rounding else rounding)
+      and last Books.new returned books
+      and identical(taxed, books.credit_notes[report.credit_note_text.calls.size])
   }
 
   invoice = json.decode_strict<Invoice>(source)
