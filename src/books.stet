@@ -217,7 +217,6 @@ pub proof fn everything_comes_back(bill: Bill, notes: [CreditNote], rounding: Ro
       )
     }
   } by {
-    each_group_comes_back(bill, notes, rounding)
     if Books(bill, notes, rounding) returns books {
       documents_fit(bill, notes)
       issued = credits.issue(bill, notes)

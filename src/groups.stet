@@ -66,6 +66,8 @@ pub fn Group.spread(self, amounts: [Amount], earlier: Amount) -> List<Amount> {
   }
 
   spare = due.units - taxes.sum(each => each.units)
+
+  // What's due is less than a cent from exact, so there's at most a cent for each amount that lost.
   prove is_near(due, amounts.sum(each => each.units) * percent.units, whole)
   prove -whole < spare * whole - losses.sum() < whole
   prove 0 <= spare <= losses.count(loss => loss > 0)
@@ -95,12 +97,11 @@ fn biggest(losses: [Int], count: Int) -> List<Int> {
 
   var order = List.filled_by(losses.size, index => index)
   order.sort_by_int(index => -losses[index])
+
+  // Sorting keeps every loss, and puts those of nothing last.
   prove order.count(index => losses[index] > 0) == losses.count(loss => loss > 0)
   prove every at in 0..count { losses[order[at]] > 0 } by {
     prove if losses[order[at]] <= 0 { order[at..].count(index => losses[index] > 0) == 0 }
-    prove order.count(index => losses[index] > 0)
-      == order[..at].count(index => losses[index] > 0)
-        + order[at..].count(index => losses[index] > 0)
   }
 
   order[..count]

@@ -72,8 +72,6 @@ proof fn first_notes_fit(group: Group, issued: [Document], charges: [Charge], at
   claim priced_in(group, issued[..at], charges, price_column(group))
       + sum_in(group, issued[at].rows, charges, price_column(group))
     <= priced_in(group, issued, charges, price_column(group))
-
-  prove every each in issued { sum_in(group, each.rows, charges, price_column(group)) >= 0 }
 }
 
 // A group's rows can be added up line by line.
@@ -113,7 +111,6 @@ proof fn lines_bound_group(
   if count > 0 {
     lines_bound_group(group, issued, bill, column, count - 1)
     notes_by_line(group, issued, bill.charges, column, count)
-    prove bill.document.rows[count - 1].line == count
   }
 }
 
@@ -140,14 +137,6 @@ proof fn bill_fits(bill: Bill) {
   claim is_sound(bill.document, bill.charges)
   claim every group: Group {
     sum_in(group, bill.document.rows, bill.charges, price_column(group)) <= max_amount.units
-  }
-
-  prove every index, row in bill.document.rows {
-    row.line == index + 1
-      and bill.charges[index].amount_in(row.figures) == bill.charges[index].amount
-      and row.figures.total.units <= 2 * bill.charges[index].amount.units
-      and row.figures.discount >= 0
-      and 0 <= row.figures.net <= row.figures.total
   }
 
   first_lines_fit(bill.document.rows, bill.charges, bill.charges.size)
@@ -282,8 +271,6 @@ proof fn group_follows_prices(
       sum_in(group, books.invoice.document.rows, charges, column),
       is_returned,
     )
-  } by {
-    cases column
   }
 
   rounding_keeps_prices(group, books.invoice, rounding, charges)
@@ -324,13 +311,6 @@ proof fn groups_make_rates(books: Books, charges: [Charge], is_returned: Bool) {
     added = Group { rate, includes_tax: false }
     included = Group { rate, includes_tax: true }
     rate_is_two_groups(rate, books.invoice.document.rows, charges, column)
-    prove every each in books.credit_notes {
-      sum_at(rate, each.document.rows, charges, column)
-        == sum_in(added, each.document.rows, charges, column)
-          + sum_in(included, each.document.rows, charges, column)
-    } by {
-      rate_is_two_groups(rate, each.document.rows, charges, column)
-    }
 
     prove books.credit_notes.sum(each => sum_at(rate, each.document.rows, charges, column))
       == printed_in(added, books.credit_notes, charges, column)
@@ -382,20 +362,13 @@ proof fn groups_add_up(
 
   if among.last() is some(group) {
     rest = among[..among.size - 1]
-    prove among == rest + [group]
     groups_add_up(rest, books, charges, column, is_returned)
     one_more_group(rest, group, books.invoice.document.rows, charges, column)
     prove every each in books.credit_notes {
       sum_among(among, each.document.rows, charges, column)
         == sum_among(rest, each.document.rows, charges, column)
           + if rest.has(group) { 0 } else { sum_in(group, each.document.rows, charges, column) }
-    } by {
-      one_more_group(rest, group, each.document.rows, charges, column)
     }
-
-    prove books.credit_notes.sum(each => sum_among(among, each.document.rows, charges, column))
-      == books.credit_notes.sum(each => sum_among(rest, each.document.rows, charges, column))
-        + if rest.has(group) { 0 } else { printed_in(group, books.credit_notes, charges, column) }
   }
 }
 
@@ -410,9 +383,6 @@ proof fn all_groups_are_the_totals(document: Document, charges: [Charge], column
   claim sum_among(all, document.rows, charges, column) == cents(document.totals, column)
 
   totals_are_column_sums(document)
-  prove every row in document.rows {
-    all[row.line - 1] == charges[row.line - 1].group() and all.has(all[row.line - 1])
-  }
 }
 
 proof fn groups_make_totals(books: Books, charges: [Charge], is_returned: Bool) {
@@ -430,11 +400,6 @@ proof fn groups_make_totals(books: Books, charges: [Charge], is_returned: Bool) 
     all = charges.map(charge => charge.group())
     groups_add_up(all, books, charges, column, is_returned)
     all_groups_are_the_totals(books.invoice.document, charges, column)
-    prove every each in books.credit_notes {
-      sum_among(all, each.document.rows, charges, column) == cents(each.document.totals, column)
-    } by {
-      all_groups_are_the_totals(each.document, charges, column)
-    }
   }
 }
 
