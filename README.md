@@ -10,8 +10,9 @@ Building needs Stet, Python 3.11 or later and a C compiler. Keep the folder out/
     stet release -o out/penny
     out/penny examples/bookshop.json
     out/penny --documents-only examples/bookshop.json
+    out/penny --tax-by-rate examples/bookshop.json
 
-Name as many files as you like. `--documents-only` leaves out the account of the differences. The exit code is 1 if any file was refused, with the reason on standard error, 2 for a wrong command line, and 3 if output was lost.
+Name as many files as you like. `--documents-only` leaves out the account of the differences. `--tax-by-rate` [rounds tax by rate](#rounding-tax-by-rate) where a file doesn't choose. The exit code is 1 if any file was refused, with the reason on standard error, 2 for a wrong command line, and 3 if output was lost.
 
 A file is refused if an invoice with its number has already been printed in the same run. Separate runs can't be checked against each other, so two of them can still credit the same units twice. Keep all of an invoice's credit notes in one file.
 
@@ -31,7 +32,7 @@ A file holds one invoice in JSON, like [examples/bookshop.json](examples/booksho
 
 | In | Required | Optional |
 |-|-|-|
-| The invoice | `number`, `customer`, `date`, `country`, `currency`, `lines` | `discounts`, `credit_notes` |
+| The invoice | `number`, `customer`, `date`, `country`, `currency`, `lines` | `discounts`, `credit_notes`, and `tax_rounding`, which is `"line"` or `"rate"` |
 | A line | `description`, `unit_price`, and a tax `category`, such as `standard`, `reduced` or `exempt` | `quantity` (1), `includes_tax` (false) |
 | A discount | `name`, and `off`, which is `{"percent": 12.5}` or `{"amount": 10.00}` | `excludes`, a list of line numbers |
 | A credit note | `number`, `date`, and `items`, each with a `line` and a `quantity` | |
@@ -49,10 +50,22 @@ Wherever an amount is rounded, it goes to the nearest cent, and a half goes up.
 | Part returned | A credit is what all of the line's returned units come to, less what was credited before. | Each credit is rounded on its own. |
 | Adding up | Totals are the sum of the lines. | Totals are rounded on their own. |
 | Tax | It's rounded on each line. A credit has the tax on all that's been returned, less the tax credited before. | It's worked out in floats, for each credit on its own. Net, tax and total are rounded separately. |
-
-Since tax is rounded on each line, a rate's tax can differ from that rate of its whole net amount. At 20%, three lines of 0.12 bear 0.06, where 20% of 0.36 would be 0.07.
+| Tax by rate | If the invoice is rounded by rate, this leads from the by-line figures to the corrected ones. | There's no such step. |
 
 To find the step behind a penny, `penny` has the older routine price the invoice again and again, with one more step done the new way each time. What changes between two runs belongs to that step. So if a penny of discount also moves the tax, both are traced to the discount.
+
+## Rounding tax by rate
+By line, a rate's tax can differ from that rate of its whole net amount. At 20%, three lines of 0.12 bear 0.06, where 20% of 0.36 would be 0.07. By rate, they bear 0.07.
+
+An invoice is rounded as its `tax_rounding` says. Without one, it's rounded by line, or by rate under `--tax-by-rate`. Credit notes follow their invoice, and by rate each heading ends with "tax rounded by rate". Nothing remembers an earlier run's option, so put the choice in the file if you'll add credit notes later.
+
+- A **group** is the lines of one rate whose prices include tax, or those of one rate whose prices don't. The summary still has one row for each rate, which may add up two groups.
+- **On the invoice,** a group's tax is worked out on the sum of its prices after discounts, and rounded once. Each line gets its own exact tax, rounded down, and the spare cents go one each to the lines that lost the most, earlier lines first. A price that includes tax is still what the customer pays, so its net amount moves.
+- **On a credit note,** a group's tax is the rounded tax on all that's been credited in that group, this note included, less the group's tax on earlier notes. It's spread over the note's items in the same way. A line that's listed twice is two items.
+
+By rate, tax is charged on the group. So it's each group's tax that comes back exactly, and never more than was charged. The same goes for the net amount or total that tax moves. **One line's tax may come back over or under its row on the invoice.** Of [four lines of 0.50 at 19%](test/by_rate/screws.txt), the last is charged 0.09, and gets 0.10 back if it's the first to be returned.
+
+Multiplying a summary's net amount by its rate can still miss by a cent or so where prices include tax, since their tax is worked out from the total. So can doing that for a single credit note after the first.
 
 ## What's proved
 The proofs start once an invoice has been read and its rates looked up. They stop at the figures, numbers and dates, before those are laid out as text. A file that's priced is still refused if the older routine fails on it, unless you ask for `--documents-only`.
@@ -60,19 +73,25 @@ The proofs start once an invoice has been read and its rates looked up. They sto
 **What's accepted**
 - An invoice is priced unless its currency is on the list of those refused, its prices are over the limit, a discount excludes a line that isn't there, or a fixed discount is more than its lines have left. Those are always refused.
 - Credit notes are priced if they have different numbers, are in date order with none before the invoice, and credit only what was sold, and are refused otherwise.
-- Pricing either of them never panics or overflows.
+- Pricing either of them never panics or overflows, by line or by rate.
 
 **Invoices**
 - The shares of each discount add up to it exactly, and the lines' discounts add up to the invoice's.
 - A line gets no share of a discount that excludes it. Every other share is less than a cent from its exact value, and no line goes below zero.
 - Python is asked for each line's rate by the invoice's country and date.
-- An invoice line's tax is right to the nearest cent for its rate, and an exempt line has none. Where a price includes tax, the line's total is that price less its discount.
+- An invoice line's tax is right to the nearest cent for its rate if it's rounded by line, and less than a cent from exact by rate. An exempt line has none. Where a price includes tax, the line's total is that price less its discount.
 
 **Credit notes**
 - A note's rows are its own items, in their order. Adding notes at the end never changes the earlier ones.
 - A credit for part of a line is less than a cent from its exact proportion of the line's price after discounts. Its tax is less than a cent from the exact tax on that credit, at the rate that the invoice charged.
-- Once all of a line's units are credited, in any number of notes, so are exactly its discount, net amount, tax and total. Once every line is, the notes' totals add up to the invoice's.
-- Credit notes never return more than was charged, for a line or in all, and have no negative figure.
+- By line, once all of a line's units are credited, in any number of notes, so are exactly its discount, net amount, tax and total, and never more than those. By rate, that's true of its discount and its price after discounts.
+- Either way, once all of a group's lines are credited, so are exactly its four figures. Once every line is, the notes add up to the invoice, at each rate and in the totals.
+- Credit notes never return more than was charged, for a group, at a rate or in all, and have no negative figure.
+
+**Rounding by rate**
+- A group's tax is the tax on its whole amount, rounded once. That's true of the invoice, and of its credit notes so far, taken together.
+- It changes no row's units, discount or price after discounts, and no figure on an invoice that's rounded by line.
+- An invoice that has a `tax_rounding` is rounded that way, and its credit notes are always rounded as it is.
 
 **Both**
 - The lines add up to the totals, and net plus tax is the total.
@@ -86,14 +105,15 @@ The proofs start once an invoice has been read and its rates looked up. They sto
 ## What's only tested
 - That a file is only refused as a repeat if its number was really printed, and which earlier file is named.
 - Which step gets each penny, and the reason that's given.
-- Which line gets a spare cent.
+- Which line gets a spare cent, of a discount or of a group's tax.
+- That `--tax-by-rate` chooses the rounding for a file that doesn't.
 - Which currencies are on the list of those refused.
 - Which credit note is named when several are out of order.
 - Reading the JSON, and refusing a file that's malformed or has no tax rate.
 - All of the Python, including that it returns the right rates and old figures, and turning its rates into exact percentages.
 - The printed text, including that each figure is in the right cell.
 
-[test/model.py](test/model.py) compares all that the built program prints with a model, on 2,500 random invoices in every country and on both sides of each change of rate. The model gets its old figures from legacy/billing.py too. The same script checks each reason against the pennies that are printed beside it.
+[test/model.py](test/model.py) compares all that the built program prints with a model, on 2,500 random invoices in every country and on both sides of each change of rate, and on 1,200 that are rounded by rate. The model gets its old figures from legacy/billing.py too. The same script checks each reason against the pennies that are printed beside it.
 
 ## What's checked at run time
 - A rate from Python is from 0% to 100%, with at most four decimal places.
@@ -101,4 +121,4 @@ The proofs start once an invoice has been read and its rates looked up. They sto
 - No sum in a summary or an account overflows.
 
 ## Speed
-An invoice with 20,000 lines, 10 discounts and 6,000 credit notes takes about 12 seconds, and one of 1,000 lines that each have their own discount takes about 7. The older routine runs again for each discount that it spreads differently. So hundreds of discounts stacked on the same lines are slow: 300 on each of 300 lines take 14 seconds, and twice as many take four times as long.
+An invoice with 20,000 lines, 10 discounts and 6,000 credit notes takes about 12 seconds, by line or by rate, and one of 1,000 lines that each have their own discount takes about 7. The older routine runs again for each discount that it spreads differently. So hundreds of discounts stacked on the same lines are slow: 300 on each of 300 lines take 14 seconds, and twice as many take four times as long.
