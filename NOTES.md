@@ -19,6 +19,9 @@ None.
 13. By rate, a group's tax is the tax on its whole amount, rounded once. That's true of the invoice, and of its credit notes so far, taken together. A group is the lines of one rate whose prices include tax, or those of one rate whose prices don't.
 14. By line, rules 5 and 6 hold for each line. By rate, they hold for each line's discount and price after discounts, and for each group's tax, net amount and total.
 15. Rounding by rate changes no discount and no price after discounts, and nothing at all on an invoice that's rounded by line.
+16. With cash rounding, every amount to pay or refund is a multiple of 0.05. It's the document's total plus the rounding that's shown, which is less than 0.05 either way.
+17. Rules 5, 6, 10 and 11 hold for the cash too. An invoice's refunds never come to more than its amount to pay, and come to exactly that once every line is credited. No refund is negative, though its rounding may be, and a later note never changes one.
+18. Cash rounding changes nothing that's printed but its own table. Without it, there's no table.
 
 ## Other rules
 - A fixed discount that's more than its lines have left is refused.
@@ -28,6 +31,7 @@ None.
 - A percentage has up to four decimal places. It's rounded once for the invoice, and then spread.
 - A `tax_rounding` of null refuses the file, like any other value but "line" and "rate".
 - Groups go by the rate and not the category, so two categories at one rate are rounded together.
+- Cash rounding goes by the corrected totals, on credit notes that were already paid too. What was rounded by hand at the time isn't known, and isn't made up for.
 - Tax rates are those of the invoice's date, on its credit notes too.
 - Of the credit notes that are out of date order, the refusal names the first. If that one is dated before both its invoice and the note ahead of it, the reason is the invoice.
 - A currency that's refused is spelled as the file spells it. Only the bare code is refused, so "Yen" and "JPY " are labels.
