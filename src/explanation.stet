@@ -52,7 +52,7 @@ fn Explainer.trail_cells(
 fn labeled(label: Str, cells: [Text]) -> List<Text> { [Text(label)] + cells }
 
 fn signed(change: Money) -> Text {
-  if change == 0 { "" } else if change > 0 { "+{written(change)}" } else { written(change) }
+  if change == 0 { "" } else { money.with_sign(change) }
 }
 
 // Says where the old lines didn't add up to the old totals.

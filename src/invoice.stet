@@ -34,6 +34,7 @@ pub data Invoice {
   country: Text,
   currency: Text,
   tax_rounding: Rounding? = none,  // if there's none, the command line decides
+  cash_rounding: Bool = false,
   lines: Lines,
   discounts: List<Discount> = [],
   credit_notes: List<CreditNote> = [],

@@ -9,6 +9,7 @@ import json
 import system
 import ./bill { Bill }
 import ./books { Books }
+import ./cash
 import ./comparison
 import ./credits
 import ./discounts
@@ -86,6 +87,12 @@ fn corrected(
   var texts: List<Text> = [report.invoice_text(invoice, bill, books.invoice)]
   for index, note in invoice.credit_notes {
     texts.push(report.credit_note_text(invoice, bill, note, books.credit_notes[index]))
+  }
+
+  if invoice.cash_rounding {
+    settled = cash.settle(books)
+    texts[0].add("\n{report.payment_text(settled.payment)}")
+    for index, refund in settled.refunds { texts[index + 1].add("\n{report.refund_text(refund)}") }
   }
 
   if not documents_only {

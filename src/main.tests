@@ -360,15 +360,16 @@ test "invoices in yen and dinars are refused, and one in kronor is printed" with
 
 // Invoices, and what the owner says that each run prints.
 const by_rate_files = embed "../test/by_rate/"
+const cash_files = embed "../test/cash/"
 
-fn by_rate_file(name: Str) -> Text {
-  (_, bytes) = by_rate_files.first_where(file => file.0 == name) else panic("there's no {name}")
+fn file_in(files: [(Str, [u8])], name: Str) -> Text {
+  (_, bytes) = files.first_where(file => file.0 == name) else panic("there's no {name}")
   bytes.utf8_lossy()
 }
 
-fn with_by_rate_files(scene: fn()) {
+fn with_files(files: [(Str, [u8])], scene: fn()) {
   with_tool(() => {
-    for (name, bytes) in by_rate_files { write_file(name, bytes) }
+    for (name, bytes) in files { write_file(name, bytes) }
     scene()
   })
 }
@@ -384,8 +385,8 @@ table ByRate           | command: Str                  | output: Str {
 
 test "an invoice that's rounded by rate is printed in full" with scenarios {
   run = each(ByRate.all)
-  with_by_rate_files(() => {
-    expect run_command(run.command) == CommandResult { stdout: by_rate_file(run.output) }
+  with_files(by_rate_files, () => {
+    expect run_command(run.command) == CommandResult { stdout: file_in(by_rate_files, run.output) }
   })
 }
 
@@ -403,10 +404,10 @@ test "any other tax_rounding refuses the file" with scenarios {
     `{"rate": []}`,
     `{"rate": {}}`,
   )
-  with_by_rate_files(() => {
-    write_file("wrong.json", by_rate_file("wrong.json").replace(`"total"`, value))
+  with_files(by_rate_files, () => {
+    write_file("wrong.json", file_in(by_rate_files, "wrong.json").replace(`"total"`, value))
     run = run_command("wrong.json right.json")
-    expect run.exit_code == 1 and run.stdout == by_rate_file("right.txt")
+    expect run.exit_code == 1 and run.stdout == file_in(by_rate_files, "right.txt")
     expect run.stderr.starts_with(`penny: wrong.json: "tax_rounding`)
   })
 }
@@ -417,4 +418,50 @@ test "an invoice that chooses by line is printed as one that doesn't choose" wit
     expect run_command("{each("", "--tax-by-rate")} line.json")
       == CommandResult { stdout: bookshop_output }
   })
+}
+
+table InCash       | command: Str                            | output: Str {
+  rounded_down     | "lamp.json"                             | "lamp.txt"
+  each_last_digit  | "--documents-only a.json b.json c.json d.json e.json" | "nearest.txt"
+  large_and_tiny   | "--documents-only large.json tiny.json" | "widths.txt"
+  all_returned     | "back.json"                             | "back.txt"
+  part_returned    | "part.json"                             | "part.txt"
+  by_rate_and_line | "--tax-by-rate rate.json line.json"     | "rate.txt"
+}
+
+test "an invoice with cash rounding is printed in full" with scenarios {
+  run = each(InCash.all)
+  with_files(cash_files, () => {
+    expect run_command(run.command) == CommandResult { stdout: file_in(cash_files, run.output) }
+  })
+}
+
+test "there's no cash table unless cash_rounding is true" with scenarios {
+  with_files(cash_files, () => {
+    expect run_command("--documents-only step.json null.json off.json silent.json")
+      == CommandResult {
+        exit_code: 1,
+        stdout: file_in(cash_files, "off.txt"),
+        stderr: "penny: step.json: \"cash_rounding\": must be true or false\n"
+          + "penny: null.json: \"cash_rounding\": is null\n",
+      }
+  })
+}
+
+test "any other cash_rounding refuses the file" {
+  value = each(`"true"`, `"false"`, `""`, "0", "1", "[]", "[true]", `{}`)
+  source = file_in(cash_files, "lamp.json").replace("true", value)
+  expect corrected(source.bytes, documents_only: true) fails json.Error {
+    path: "cash_rounding",
+    ..,
+  }
+}
+
+test "three mugs that come back one by one are refunded just what was paid for them" {
+  notes = [credit("C1", 5), credit("C2", 6), credit("C3", 7)]
+  source = json.encode(Invoice { ..german("A1", [line(9.1, 3)], notes), cash_rounding: true })
+  expect corrected(source, documents_only: true).text
+      .lines()
+      .filter(each => each.starts_with("To "))
+    == ["To pay    32.50", "To refund  10.85", "To refund  10.80", "To refund  10.85"]
 }

@@ -58,6 +58,10 @@ pub proof fn rounding_keeps_order(
 
 pub fn written(amount: Money) -> Text { amount.text().with_commas() }
 
+pub fn with_sign(change: Money) -> Text {
+  if change > 0 { "+{written(change)}" } else { written(change) }
+}
+
 pub fn percent_text(percent: Percent) -> Text { "{percent.text().without_trailing_zeros()}%" }
 
 expect written(-1234.5) == "-1,234.50"

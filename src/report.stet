@@ -3,9 +3,10 @@ import printf
 import unicode
 import ./bill { Bill }
 import ./books { Taxed }
+import ./cash { Cash }
 import ./document { Document, Figures }
 import ./invoice { CreditNote, Invoice }
-import ./money { Money, written }
+import ./money { Money, with_sign, written }
 import ./summary
 import ./tax { Rounding }
 
@@ -32,6 +33,9 @@ pub fn credit_note_text(invoice: Invoice, bill: Bill, note: CreditNote, taxed: T
     rates_table(bill, taxed.document),
   ].join("\n")
 }
+
+pub fn payment_text(payment: Cash) -> Text { cash_table(payment, "To pay") }
+pub fn refund_text(refund: Cash) -> Text { cash_table(refund, "To refund") }
 
 fn heading(title: Str, details: Str, rounding: Rounding) -> Text {
   ending = if rounding is :rate { ", tax rounded by rate" } else { "" }
@@ -99,4 +103,13 @@ fn rates_table(bill: Bill, document: Document) -> Text {
   }
 
   unicode.format_table(cells, [:left, :right, :right])
+}
+
+fn cash_table(cash: Cash, label: Str) -> Text {
+  cells: List<List<Text>> = [
+    ["Total", written(cash.total)],
+    ["Rounding", with_sign(cash.rounding)],
+    [label, written(cash.amount)],
+  ]
+  unicode.format_table(cells, [:left, :right])
 }

@@ -1,0 +1,15 @@
+=== Invoice S1 ===
+Seeblick Kiosk, 2026-03-02, in CHF
+
+Line  Item    Qty  Price  Rate  Discount    Net   Tax  Total
+   1  Lamp      1  10.00  8.1%      0.00  10.00  0.81  10.81
+      Totals                        0.00  10.00  0.81  10.81
+
+Rate    Net   Tax
+8.1%  10.00  0.81
+
+Total     10.81
+Rounding  -0.01
+To pay    10.80
+
+Every figure is the same as the old one.

@@ -1,0 +1,4 @@
+{
+  "number": "S10", "customer": "Seeblick Kiosk", "date": "2026-03-02", "country": "CH", "currency": "CHF", "cash_rounding": null,
+  "lines": [{"description": "Lamp", "category": "standard", "unit_price": 10.00}]
+}
