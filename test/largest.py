@@ -31,6 +31,7 @@ invoice = {
     "date": "2026-03-02",
     "country": "GB",
     "currency": "GBP",
+    "cash_rounding": True,
     "lines": lines,
     "discounts": [
         {
@@ -49,7 +50,7 @@ Path("largest.json").write_text(json.dumps(invoice))
 
 
 def run(*options):
-    """Checks that the credit notes return what was charged, and returns the output and the time it took."""
+    """Checks that the credit notes return what was charged and paid, and returns the output and the time it took."""
     start = time.monotonic()
     command = [os.environ["PROGRAM"], *options, "largest.json"]
     output = subprocess.run(command, stdout=subprocess.PIPE, text=True, check=True).stdout
@@ -59,6 +60,9 @@ def run(*options):
     charged, *credited = [[Decimal(cell.replace(",", "")) for cell in row[1:]] for row in rows if row[:1] == ["Totals"]]
     assert len(credited) == len(invoice["credit_notes"])
     assert [sum(column) for column in zip(*credited)] == charged
+
+    paid, *refunds = [Decimal(row.split()[-1].replace(",", "")) for row in output.splitlines() if row.startswith("To ")]
+    assert len(refunds) == len(credited) and sum(refunds) == paid
     return output, seconds
 
 

@@ -4,7 +4,8 @@
 The corrected figures are compared with a plain model in exact fractions, and the old ones with the
 older module, called directly. The model works out each step's pennies and its reason. Apart from
 that, a step may only be named if it could have caused a difference, and each reason has to bear out
-the pennies that are printed beside it. Invoices are run by line, and then by rate.
+the pennies that are printed beside it. Invoices are run by line, then by rate, and then both ways
+with cash rounding.
 """
 
 import json
@@ -155,6 +156,10 @@ def by_rate(case):
     return case._replace(documents=[round_by_rate(case.charges, charged, []), *credited], is_by_rate=True)
 
 
+def in_cash(case):
+    return case._replace(invoice={**case.invoice, "cash_rounding": True})
+
+
 def random_day(country):
     """Returns a day that has rates, and most often one on which they change, or the day before."""
     starts = [date.fromisoformat(start) for start in RATES[country]["standard"]]
@@ -300,6 +305,24 @@ def rates_table(case, rows):
         _, net, tax, _ = add_up(row.figures for row, own in zip(rows, rates) if own == rate)
         table.append([rate, written(net), written(tax)])
     return table
+
+
+def nearest_coin(amount):
+    return next(near for near in range(amount - 2, amount + 3) if near % 5 == 0)
+
+
+def cash_table(case, at):
+    """Each refund brings the refunds so far to the nearest 0.05 of the credit notes so far."""
+    totals = [sum(row.figures[3] for row in rows) for rows in case.documents[: at + 1]]
+    amounts = [nearest_coin(totals[0])]
+    for count in range(1, at + 1):
+        amounts.append(nearest_coin(sum(totals[1 : count + 1])) - sum(amounts[1:]))
+    change = amounts[at] - totals[at]
+    return [
+        ["Total", written(totals[at])],
+        ["Rounding", ("+" if change > 0 else "") + written(change)],
+        ["To refund" if at else "To pay", written(amounts[at])],
+    ]
 
 
 def old_invoice(invoice):
@@ -554,6 +577,8 @@ def check_document(text, case, at, staged, allowed_steps):
     tables = [heading(case, at), rows_table(case, rows), rates_table(case, rows)]
     if at == 0 and case.spreads:
         tables.insert(2, discounts_table(case))
+    if case.invoice.get("cash_rounding"):
+        tables.append(cash_table(case, at))
     sections = text.strip().split("\n\n")
     assert [read_cells(section) for section in sections[: len(tables)]] == tables
     blocks = read_trails(text)
@@ -605,6 +630,18 @@ def check_groups(parts):
     assert credited == charged
 
 
+def check_till(text):
+    """Counts the printed cash in and out, as a cashier would, with no help from the model."""
+    amounts = []
+    for table in re.findall(r"^Total +(\S+)\nRounding +(\S+)\nTo \w+ +(\S+)$", text, re.MULTILINE):
+        total, change, amount = map(cents, table)
+        assert amount == total + change >= 0 and amount % 5 == 0 and abs(change) < 5
+        seen["cash rounded by", change] += 1
+        amounts.append(amount)
+    paid, *refunds = amounts
+    assert sum(refunds) == paid
+
+
 def check_run(cases, options):
     for at, case in enumerate(cases):
         Path(f"{at}.json").write_text(json.dumps(case.invoice))
@@ -624,6 +661,8 @@ def check_run(cases, options):
             assert add_up(totals[1:]) == totals[0]
             if case.is_by_rate:
                 check_groups(parts)
+            if case.invoice.get("cash_rounding"):
+                check_till(text)
         except AssertionError:
             print(json.dumps(case.invoice), text, sep="\n")
             raise
@@ -639,3 +678,7 @@ assert seen["the totals' own rounding"] > 20 and seen["a share and a knock-on"] 
 crowded = [random_case(f"LONG-{at}", is_crowded=True) for at in range(200)]
 check_run([by_rate(case) for case in cases[:1000] + crowded], ["--tax-by-rate"])
 assert seen["by rate"] > 100 and seen["a group's earlier tax"] > 100 and seen["a group's earlier 0.00"] > 20, seen
+
+check_run([in_cash(case) for case in cases[:300]], [])
+check_run([in_cash(by_rate(case)) for case in cases[300:600]], ["--tax-by-rate"])
+assert all(seen["cash rounded by", change] > 20 for change in range(-4, 5)), seen
