@@ -133,7 +133,7 @@ spec fn is_group_returned(group: Group, bill: Bill, notes: [CreditNote]) -> Bool
   }
 }
 
-spec fn is_all_returned(bill: Bill, notes: [CreditNote]) -> Bool {
+pub spec fn is_all_returned(bill: Bill, notes: [CreditNote]) -> Bool {
   every row in bill.document.rows { units_returned(notes, row.line) == row.quantity }
 }
 
@@ -226,6 +226,34 @@ pub proof fn everything_comes_back(bill: Bill, notes: [CreditNote], rounding: Ro
 
       groups_make_totals(books, bill.charges, is_all_returned(bill, notes))
     }
+  }
+}
+
+pub spec fn cents_credited(notes: [Taxed]) -> Int {
+  notes.sum(each => cents(each.document.totals, :total))
+}
+
+// Says that no total is negative, and that they're small enough to add up.
+pub spec fn has_sound_totals(books: Books) -> Bool {
+  0
+      <= cents_credited(books.credit_notes)
+      <= books.invoice.document.totals.total.units
+      <= 2 * max_amount.units
+    and every each in books.credit_notes { each.document.totals.total >= 0 }
+}
+
+pub proof fn totals_are_sound(bill: Bill, notes: [CreditNote], rounding: Rounding) {
+  claim if Books(bill, notes, rounding) returns books { has_sound_totals(books) }
+
+  if Books(bill, notes, rounding) returns books {
+    invoice_total_fits(bill, books.invoice, rounding)
+    prove every each in books.credit_notes { each.document.totals.total >= 0 } by {
+      each_group_comes_back(bill, notes, rounding)
+      total_is_not_negative(each.document)
+    }
+
+    prove cents_credited(books.credit_notes) >= 0
+    everything_comes_back(bill, notes, rounding)
   }
 }
 

@@ -8,7 +8,7 @@ import io
 import json
 import system
 import ./bill { Bill }
-import ./books { Books }
+import ./books { Books, totals_are_sound }
 import ./cash
 import ./comparison
 import ./credits
@@ -76,6 +76,24 @@ fn corrected(
       and identical(taxed, books.credit_notes[report.credit_note_text.calls.size])
   }
 
+  // Each document has a table of its own cash if the invoice asks for that, and otherwise none has.
+  claim if succeeds {
+    every report.invoice_text(invoice, _, _) returned _ {
+      report.payment_text.calls.size == (if invoice.cash_rounding { 1 } else { 0 })
+        and report.refund_text.calls.size
+          == (if invoice.cash_rounding { invoice.credit_notes.size } else { 0 })
+    }
+  }
+
+  claim before cash.settle(given) { last Books.new returned books and identical(given, books) }
+  claim before report.payment_text(payment) {
+    last cash.settle returned settled and payment == settled.payment
+  }
+
+  claim before report.refund_text(refund) {
+    last cash.settle returned settled and refund == settled.refunds[report.refund_text.calls.size]
+  }
+
   invoice = json.decode_strict<Invoice>(source)
   if given_in.get(invoice.number) is some(file) {
     fail AlreadyGiven { number: invoice.number, file }
@@ -90,9 +108,14 @@ fn corrected(
   }
 
   if invoice.cash_rounding {
+    proof totals_are_sound(bill, invoice.credit_notes, invoice.tax_rounding else rounding)
     settled = cash.settle(books)
     texts[0].add("\n{report.payment_text(settled.payment)}")
-    for index, refund in settled.refunds { texts[index + 1].add("\n{report.refund_text(refund)}") }
+    for index, refund in settled.refunds {
+      invariant report.refund_text.calls.size == index
+
+      texts[index + 1].add("\n{report.refund_text(refund)}")
+    }
   }
 
   if not documents_only {

@@ -159,6 +159,20 @@ proof fn first_lines_fit(rows: [Row], charges: [Charge], count: Int) {
   if count > 0 { first_lines_fit(rows, charges, count - 1) }
 }
 
+proof fn invoice_total_fits(bill: Bill, invoice: Taxed, rounding: Rounding) {
+  require invoice.by_line == bill.document, is_rounded_by(rounding, invoice, bill.charges)
+
+  claim invoice.document.totals.total.units <= 2 * max_amount.units
+
+  first_lines_fit(invoice.document.rows, bill.charges, bill.charges.size)
+}
+
+proof fn total_is_not_negative(document: Document) {
+  require never_charges(document)
+
+  claim document.totals.total >= 0
+}
+
 // Nothing that was priced by line is too large to be rounded by rate.
 proof fn documents_fit(bill: Bill, notes: [CreditNote]) {
   claim is_sound(bill.document, bill.charges)
