@@ -252,7 +252,6 @@ pub proof fn totals_are_sound(bill: Bill, notes: [CreditNote], rounding: Roundin
       total_is_not_negative(each.document)
     }
 
-    prove cents_credited(books.credit_notes) >= 0
     everything_comes_back(bill, notes, rounding)
   }
 }

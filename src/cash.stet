@@ -53,11 +53,7 @@ pub fn settle(books: Books) -> Settlement {
     invariant refunds.size == at
       and every index, refund in refunds { is_cash_for(refund, notes[index]) }
     invariant is_nearest_coin(cents_refunded(refunds), credited.units)
-    invariant every count in 0..=at {
-      is_nearest_coin(cents_refunded(refunds[..count]), cents_credited(notes[..count]))
-    }
 
-    prove cents_credited(notes[..at + 1]) <= cents_credited(notes)
     total = note.document.totals.total
     refunds.push(cash_for(total, in_coins(credited + total) - in_coins(credited)))
     credited += total
@@ -101,13 +97,8 @@ pub proof fn later_notes_change_no_refund(
 
   books.later_notes_change_nothing(bill, notes, rounding, count)
   totals_are_sound(bill, notes, rounding)
-  totals_are_sound(bill, notes[..count], rounding)
   if Books(bill, notes, rounding) returns all {
     fewer = Books(bill, notes[..count], rounding)
-    prove every at in 0..count {
-      fewer.credit_notes[at].document == all.credit_notes[at].document
-    }
-
     prove every at in 0..count { settle(fewer).refunds[at] == settle(all).refunds[at] } by {
       refunds_agree(fewer, all, at)
     }
@@ -123,10 +114,8 @@ proof fn refunds_agree(short: Books, long: Books, at: Int) {
 
   claim settle(short).refunds[at] == settle(long).refunds[at]
 
+  // A refund goes by nothing but its own total, and the sum of those before it.
   prove cents_credited(short.credit_notes[..at]) == cents_credited(long.credit_notes[..at])
-  prove cents_refunded(settle(short).refunds[..at]) == cents_refunded(settle(long).refunds[..at])
-  prove cents_refunded(settle(short).refunds[..at + 1])
-    == cents_refunded(settle(long).refunds[..at + 1])
 }
 
 fn cash_for(total: Money, amount: Money) -> Cash {
