@@ -32,7 +32,7 @@ A file holds one invoice in JSON, like [examples/bookshop.json](examples/booksho
 
 | In | Required | Optional |
 |-|-|-|
-| The invoice | `number`, `customer`, `date`, `country`, `currency`, `lines` | `discounts`, `credit_notes`, and `tax_rounding`, which is `"line"` or `"rate"` |
+| The invoice | `number`, `customer`, `date`, `country`, `currency`, `lines` | `discounts`, `credit_notes`, `tax_rounding`, which is `"line"` or `"rate"`, and [`cash_rounding`](#rounding-cash-to-five-cents) (false) |
 | A line | `description`, `unit_price`, and a tax `category`, such as `standard`, `reduced` or `exempt` | `quantity` (1), `includes_tax` (false) |
 | A discount | `name`, and `off`, which is `{"percent": 12.5}` or `{"amount": 10.00}` | `excludes`, a list of line numbers |
 | A credit note | `number`, `date`, and `items`, each with a `line` and a `quantity` | |
@@ -42,7 +42,7 @@ Prices are in whole cents, and quantities in whole units. An invoice's prices ma
 These currencies don't have two decimal places, and are refused in any case of letters: BHD, BIF, CLF, CLP, DJF, GNF, IQD, ISK, JOD, JPY, KMF, KRW, KWD, LYD, OMR, PYG, RWF, TND, UGX, UYI, UYW, VND, VUV, XAF, XOF and XPF. Any other currency is only a label.
 
 ## The steps
-Wherever an amount is rounded, it goes to the nearest cent, and a half goes up.
+Wherever a step rounds an amount, it goes to the nearest cent, and a half goes up.
 
 | Step | Now | In the older routine |
 |-|-|-|
@@ -67,6 +67,20 @@ By rate, tax is charged on the group. So it's each group's tax that comes back e
 
 Multiplying a summary's net amount by its rate can still miss by a cent or so where prices include tax, since their tax is worked out from the total. So can doing that for a single credit note after the first.
 
+## Rounding cash to five cents
+If an invoice is settled in coins of 0.05, give it `"cash_rounding": true`. That works in any country and any accepted currency, by line or by rate. Any value but `true` or `false` refuses the file, null included. The invoice and each of its credit notes then get a table after the summary by rate, under `--documents-only` too:
+
+    Total     10.81
+    Rounding  -0.01
+    To pay    10.80
+
+- **To pay** is the invoice's total, to the nearest 0.05.
+- **To refund** is the total of the credit notes so far, this one included, to the nearest 0.05, less the earlier refunds.
+
+So the refunds never come to more than was paid, and come to exactly that once everything is returned. **After the first, a refund may not be the nearest 0.05 to its own total,** and its rounding can be up to 0.04 either way. Three mugs at 10.83 cost 32.50, and one by one they get back 10.85, 10.80 and 10.85. Rounded on their own, they'd get 32.55.
+
+The rounding bears no tax and belongs to no line, so nothing else that's printed changes. The older routine has no such figure, so it isn't in the account.
+
 ## What's proved
 The proofs start once an invoice has been read and its rates looked up. They stop at the figures, numbers and dates, before those are laid out as text. A file that's priced is still refused if the older routine fails on it, unless you ask for `--documents-only`.
 
@@ -86,14 +100,20 @@ The proofs start once an invoice has been read and its rates looked up. They sto
 - A credit for part of a line is less than a cent from its exact proportion of the line's price after discounts. Its tax is less than a cent from the exact tax on that credit, at the rate that the invoice charged.
 - By line, once all of a line's units are credited, in any number of notes, so are exactly its discount, net amount, tax and total, and never more than those. By rate, that's true of its discount and its price after discounts.
 - Either way, once all of a group's lines are credited, so are exactly its four figures. Once every line is, the notes add up to the invoice, at each rate and in the totals.
-- Credit notes never return more than was charged, for a group, at a rate or in all, and have no negative figure.
+- Credit notes never return more than was charged, for a group, at a rate or in all, and have no negative discount, net amount, tax or total.
 
 **Rounding by rate**
 - A group's tax is the tax on its whole amount, rounded once. That's true of the invoice, and of its credit notes so far, taken together.
 - It changes no row's units, discount or price after discounts, and no figure on an invoice that's rounded by line.
 - An invoice that has a `tax_rounding` is rounded that way, and its credit notes are always rounded as it is.
 
-**Both**
+**Cash rounding**
+- Every amount to pay or refund is a multiple of 0.05, and isn't negative. It's the document's total plus its rounding, which is less than 0.05 either way. Working it out never panics or overflows.
+- The amount to pay is the nearest 0.05 to the invoice's total. The refunds so far come to the nearest 0.05 to their credit notes' totals, taken together.
+- Refunds never come to more than the amount to pay, and come to exactly that once every line is credited. Adding notes at the end never changes an earlier refund.
+- With `cash_rounding`, one table is laid out from each document's cash. Without it, none is.
+
+**Invoices and credit notes alike**
 - The lines add up to the totals, and net plus tax is the total.
 - The summary by rate has just the rates on the document. Each has the sum of its own lines, and together they add up to the totals.
 - Each account starts at the figures that Python gave for that document, and ends at its corrected ones. The steps' pennies are exactly the difference.
@@ -107,13 +127,14 @@ The proofs start once an invoice has been read and its rates looked up. They sto
 - Which step gets each penny, and the reason that's given.
 - Which line gets a spare cent, of a discount or of a group's tax.
 - That `--tax-by-rate` chooses the rounding for a file that doesn't.
+- That each cash table is printed in its place under its own document, and that cash rounding changes nothing else.
 - Which currencies are on the list of those refused.
 - Which credit note is named when several are out of order.
 - Reading the JSON, and refusing a file that's malformed or has no tax rate.
 - All of the Python, including that it returns the right rates and old figures, and turning its rates into exact percentages.
 - The printed text, including that each figure is in the right cell.
 
-[test/model.py](test/model.py) compares all that the built program prints with a model, on 2,500 random invoices in every country and on both sides of each change of rate, and on 1,200 that are rounded by rate. The model gets its old figures from legacy/billing.py too. The same script checks each reason against the pennies that are printed beside it.
+[test/model.py](test/model.py) compares all that the built program prints with a model, on 2,500 random invoices in every country and on both sides of each change of rate, on 1,200 that are rounded by rate, and on 600 with cash rounding. The model gets its old figures from legacy/billing.py too. The same script checks each reason against the pennies that are printed beside it.
 
 ## What's checked at run time
 - A rate from Python is from 0% to 100%, with at most four decimal places.
