@@ -84,10 +84,12 @@ The rounding bears no tax and belongs to no line, so nothing else that's printed
 ## What's proved
 The proofs start once an invoice has been read and its rates looked up. They stop at the figures, numbers and dates, before those are laid out as text. A file that's priced is still refused if the older routine fails on it, unless you ask for `--documents-only`.
 
+Here, "charged" means what's on the corrected invoice, and the credit notes are the corrected ones in the same file. The proofs know nothing of what was really paid under the old figures, or of what another run printed. So an earlier note is only sure to stay the same if its invoice is unchanged, and its tax is rounded the same way.
+
 **What's accepted**
-- An invoice is priced unless its currency is on the list of those refused, its prices are over the limit, a discount excludes a line that isn't there, or a fixed discount is more than its lines have left. Those are always refused.
+- An invoice is priced unless its currency is on the list of those refused, its prices come to more than the limit, a discount excludes a line that isn't there, or a fixed discount is more than its lines have left. Those are always refused.
 - Credit notes are priced if they have different numbers, are in date order with none before the invoice, and credit only what was sold, and are refused otherwise.
-- Pricing either of them never panics or overflows, by line or by rate.
+- Pricing an invoice or its credit notes never crashes or overflows, by line or by rate.
 
 **Invoices**
 - The shares of each discount add up to it exactly, and the lines' discounts add up to the invoice's.
@@ -98,20 +100,20 @@ The proofs start once an invoice has been read and its rates looked up. They sto
 **Credit notes**
 - A note's rows are its own items, in their order. Adding notes at the end never changes the earlier ones.
 - A credit for part of a line is less than a cent from its exact proportion of the line's price after discounts. Its tax is less than a cent from the exact tax on that credit, at the rate that the invoice charged.
-- By line, once all of a line's units are credited, in any number of notes, so are exactly its discount, net amount, tax and total, and never more than those. By rate, that's true of its discount and its price after discounts.
-- Either way, once all of a group's lines are credited, so are exactly its four figures. Once every line is, the notes add up to the invoice, at each rate and in the totals.
+- By line, returning all of a line's units, in any number of notes, gives back exactly its discount, net amount, tax and total. No line is ever credited more than that. By rate, that's only true of its discount and its price after discounts.
+- Either way, returning all of a [group's](#rounding-tax-by-rate) lines gives back exactly the group's discount, net amount, tax and total. Once every line is returned, the notes add up to the invoice, at each rate and in the totals.
 - Credit notes never return more than was charged, for a group, at a rate or in all, and have no negative discount, net amount, tax or total.
 
 **Rounding by rate**
 - A group's tax is the tax on its whole amount, rounded once. That's true of the invoice, and of its credit notes so far, taken together.
-- It changes no row's units, discount or price after discounts, and no figure on an invoice that's rounded by line.
+- Rounding by rate changes no row's units, discount or price after discounts, and no figure on an invoice that's rounded by line.
 - An invoice that has a `tax_rounding` is rounded that way, and its credit notes are always rounded as it is.
 
 **Cash rounding**
-- Every amount to pay or refund is a multiple of 0.05, and isn't negative. It's the document's total plus its rounding, which is less than 0.05 either way. Working it out never panics or overflows.
-- The amount to pay is the nearest 0.05 to the invoice's total. The refunds so far come to the nearest 0.05 to their credit notes' totals, taken together.
+- Every amount to pay or refund is a multiple of 0.05, and isn't negative. It's the document's total plus its rounding, which is less than 0.05 either way. Working it out never crashes or overflows.
+- The amount to pay is the invoice's total, to the nearest 0.05. The refunds so far add up to the total of the credit notes so far, to the nearest 0.05.
 - Refunds never come to more than the amount to pay, and come to exactly that once every line is credited. Adding notes at the end never changes an earlier refund.
-- With `cash_rounding`, one table is laid out from each document's cash. Without it, none is.
+- With `cash_rounding`, one cash table is made for each document, from that document's own figures. Without it, none is made.
 
 **Invoices and credit notes alike**
 - The lines add up to the totals, and net plus tax is the total.
@@ -119,7 +121,7 @@ The proofs start once an invoice has been read and its rates looked up. They sto
 - Each account starts at the figures that Python gave for that document, and ends at its corrected ones. The steps' pennies are exactly the difference.
 
 **A whole run**
-- No invoice number is printed twice, so the credit notes that are printed for it all come from one file.
+- No invoice number is printed twice, so the credit notes that are printed for it all come from one file. Numbers that only look the same, such as "A1" and "A1 ", count as different.
 - An invoice's credit notes are laid out in date order, and none is dated before it.
 
 ## What's only tested
@@ -127,11 +129,12 @@ The proofs start once an invoice has been read and its rates looked up. They sto
 - Which step gets each penny, and the reason that's given.
 - Which line gets a spare cent, of a discount or of a group's tax.
 - That `--tax-by-rate` chooses the rounding for a file that doesn't.
-- That each cash table is printed in its place under its own document, and that cash rounding changes nothing else.
-- Which currencies are on the list of those refused.
+- That every credit note is printed, under its own number and date, and that each account and cash table is under its own document.
+- That cash rounding changes nothing but its own table.
+- Which currencies are on the list of those refused, and how high the limit on prices is.
 - Which credit note is named when several are out of order.
 - Reading the JSON, and refusing a file that's malformed or has no tax rate.
-- All of the Python, including that it returns the right rates and old figures, and turning its rates into exact percentages.
+- All of the Python, including that it returns the right rates and old figures, and giving each line its own rate as an exact percentage.
 - The printed text, including that each figure is in the right cell.
 
 [test/model.py](test/model.py) compares all that the built program prints with a model, on 2,500 random invoices in every country and on both sides of each change of rate, on 1,200 that are rounded by rate, and on 600 with cash rounding. The model gets its old figures from legacy/billing.py too. The same script checks each reason against the pennies that are printed beside it.
