@@ -1,5 +1,6 @@
 import ./books { Books }
 import ./comparison
+import ./invoice { Quantity }
 import ./samples { invoice_of, line, notes_of, offer }
 import ./legacy
 import ./tax { Rounding }
@@ -67,6 +68,15 @@ test "a share that went up isn't the whole reason for a line that went down" {
     "-0.01 +0.01 +0.01 its share of 0.43 is 0.1264...: 0.13 with a spare cent, not 0.12, "
       + "and a later discount shifts too"
   )
+}
+
+test "a penny that floats lose in a long credit note's totals is put down to those totals" {
+  invoice = invoice_of(List.filled(1000, line(999_999_999.99)), [offer(:percent(50))])
+  credit_notes = notes_of([List.filled_by(1000, index => (index + 1, Quantity(1)))])
+  expect explained(Invoice { ..invoice, credit_notes })
+      .lines()
+      .last_where(each => each.starts_with("Discount"))
+    == "Discount 1, Offer +5.01 -5.00 -1.00 -6.00 it shifts the old totals, which are rounded on their own"
 }
 
 test "totals that were rounded on their own" {

@@ -361,6 +361,7 @@ test "invoices in yen and dinars are refused, and one in kronor is printed" with
 // Invoices, and what the owner says that each run prints.
 const by_rate_files = embed "../test/by_rate/"
 const cash_files = embed "../test/cash/"
+const stacked_files = embed "../test/stacked/"
 
 fn file_in(files: [(Str, [u8])], name: Str) -> Text {
   (_, bytes) = files.first_where(file => file.0 == name) else panic("there's no {name}")
@@ -371,6 +372,14 @@ fn with_files(files: [(Str, [u8])], scene: fn()) {
   with_tool(() => {
     for (name, bytes) in files { write_file(name, bytes) }
     scene()
+  })
+}
+
+test "stacked discounts are compared with what the older routine really gave" with scenarios {
+  name = each("stack", "free", "shop")
+  with_files(stacked_files, () => {
+    expect run_command("{name}.json")
+      == CommandResult { stdout: file_in(stacked_files, "{name}.txt") }
   })
 }
 
