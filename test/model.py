@@ -4,8 +4,9 @@
 The corrected figures are compared with a plain model in exact fractions, and the old ones with the
 older module, called directly. The model works out each step's pennies and its reason. Apart from
 that, a step may only be named if it could have caused a difference, and each reason has to bear out
-the pennies that are printed beside it. Invoices are run by line, then by rate, and then both ways
-with cash rounding.
+the pennies that are printed beside it. A discount's step has to match what the older module was seen
+to give for it. Invoices are run by line, then by rate, and then both ways with cash rounding. Last
+come some that are too long for the model, where only the reasons are checked.
 """
 
 import json
@@ -21,6 +22,7 @@ from itertools import pairwise
 from math import floor
 from pathlib import Path
 from string import ascii_uppercase
+from unittest.mock import patch
 
 sys.dont_write_bytecode = True
 sys.path.insert(0, str(Path(__file__).resolve().parent.parent / "legacy"))
@@ -541,7 +543,7 @@ def explains_rate(reason, change, end):
     )
 
 
-def check_reasons(blocks, is_invoice, discount_count):
+def check_reasons(blocks, is_invoice, is_huge=False):
     """Reads each reason as an accountant would, against nothing but the printed figures."""
     line_moves = [move for block in blocks if block[0][0].startswith("Line") for move in block]
     for (label, _, _), *moves, (_, end, _) in blocks:
@@ -554,12 +556,16 @@ def check_reasons(blocks, is_invoice, discount_count):
         for step, change, reason in moves:
             lines = add_up([[0] * 4, *(each for other, each, _ in line_moves if other == step)])
             working = reason.removesuffix(SEPARATELY)
-            if "a later discount" in reason:
-                holds = int(re.match(r"Discount (\d+)", step)[1]) < discount_count
+            if "discount" in reason:
+                # A penny belongs to the step that it's listed under, so no reason may pass the blame on.
+                holds = False
             elif reason == "follows from the lines":
                 holds = change == lines
             elif "rounded on their own" in reason:
-                holds = change != lines and change[0] in (0, lines[0])
+                # Floats only lose a penny of discount in adding up a huge credit note.
+                is_lost = change[0] not in (0, lines[0])
+                seen["a penny lost in a sum"] += is_lost
+                holds = change != lines and (not is_lost or (is_huge and not is_invoice))
             elif found := re.fullmatch(r".*: (\S+) .*, not (\S+)", reason):
                 # A credit for part of a line may get only part of the difference in its share.
                 part = Fraction(change[0], cents(found[1]) - cents(found[2]))
@@ -570,6 +576,48 @@ def check_reasons(blocks, is_invoice, discount_count):
             else:
                 holds = step == "Adding up"
             assert holds, (label, step, change, reason)
+
+
+def really_given(invoice):
+    """Watches the older module price the invoice by itself, and returns each discount's shares and then its amount."""
+    given, spread = [], billing.spread
+
+    def watched(*arguments):
+        off, shares = spread(*arguments)
+        given.append([cents(each) for each in (*shares, off)])
+        return off, shares
+
+    with patch.object(billing, "spread", watched):
+        billing.price(old_invoice(invoice))
+    return given
+
+
+def check_discounts(parts, case):
+    """Holds each discount's step against what was really given, as someone who has the old invoice would."""
+    labels = [f"Line {at + 1}, old" for at in range(len(case.charges))] + ["Totals, old"]
+    differences = {
+        (step_name(case, index), label): (new, old)
+        for index, (spread, given) in enumerate(zip(case.spreads, really_given(case.invoice), strict=True))
+        for label, new, old in zip(labels, [*spread.shares, spread.amount], given, strict=True)
+        if new != old
+    }
+    differing = {step for step, _ in differences}
+
+    on_invoice = {}
+    for at, part in enumerate(parts):
+        for (label, _, _), *moves, _ in read_trails(part):
+            for step, change, reason in moves:
+                if not step.startswith("Discount"):
+                    continue
+
+                assert step in differing, (label, step, reason)
+                quoted = re.fullmatch(r".*: (\S+) .*, not (\S+)", reason)
+                if quoted or label.startswith("Line"):
+                    assert quoted, (label, step, reason)
+                    assert tuple(map(cents, quoted.groups())) == differences.get((step, label)), (label, step, reason)
+                if at == 0 and change[0]:
+                    on_invoice[step, label] = change[0]
+    assert on_invoice == {place: new - old for place, (new, old) in differences.items()}
 
 
 def check_document(text, case, at, staged, allowed_steps):
@@ -586,7 +634,7 @@ def check_document(text, case, at, staged, allowed_steps):
     assert "\n".join(sections[len(tables) + 1 :]).splitlines() == old_gaps(old)
 
     # The rest doesn't rely on the model's stages and reasons, which share their idea with the program's.
-    check_reasons(blocks, at == 0, len(case.spreads))
+    check_reasons(blocks, at == 0)
     table = sections[1].splitlines()[1:]
     printed = [[cents(cell) for cell in row.split()[-4:]] for row in table]
     explained = []
@@ -655,6 +703,7 @@ def check_run(cases, options):
             parts = re.split(r"\n(?==== Credit note)", text)
             staged = stages(case)
             assert len(parts) == len(staged)
+            check_discounts(parts, case)
             for at, part in enumerate(parts):
                 totals.append(check_document(part, case, at, staged, allowed))
                 allowed |= {"Part returned", "Tax"}
@@ -666,6 +715,23 @@ def check_run(cases, options):
         except AssertionError:
             print(json.dumps(case.invoice), text, sep="\n")
             raise
+
+
+def check_huge_invoice():
+    """Returns all of 1,000 lines in one note, at prices that come close to the limit."""
+    line = {"description": "Item", "category": "standard", "unit_price": rng.randint(9 * 10**10, 10**11) / 100}
+    items = [{"line": n, "quantity": 1} for n in range(1, 1001)]
+    percents = rng.choices([12.5, 33.3333, 50, 75], k=rng.randint(1, 2))
+    header = {"number": "HUGE", "customer": "Ann", "date": "2026-03-02", "country": "GB", "currency": "GBP"}
+    Path("huge.json").write_text(json.dumps({
+        **header,
+        "lines": [line] * len(items),
+        "discounts": [{"name": "Offer", "off": {"percent": percent}} for percent in percents],
+        "credit_notes": [{"number": "CN-1", "date": "2026-03-09", "items": items}],
+    }))
+    output = subprocess.run([os.environ["PROGRAM"], "huge.json"], stdout=subprocess.PIPE, text=True, check=True).stdout
+    for at, part in enumerate(re.split(r"\n(?==== Credit note)", output)):
+        check_reasons(read_trails(part), at == 0, is_huge=True)
 
 
 cases = [random_case(f"INV-{at}") for at in range(2500)]
@@ -682,3 +748,7 @@ assert seen["by rate"] > 100 and seen["a group's earlier tax"] > 100 and seen["a
 check_run([in_cash(case) for case in cases[:300]], [])
 check_run([in_cash(by_rate(case)) for case in cases[300:600]], ["--tax-by-rate"])
 assert all(seen["cash rounded by", change] > 20 for change in range(-4, 5)), seen
+
+for _ in range(20):
+    check_huge_invoice()
+assert seen["a penny lost in a sum"] > 2, seen
