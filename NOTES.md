@@ -22,6 +22,8 @@ None.
 16. With cash rounding, every amount to pay or refund is a multiple of 0.05. It's the document's total plus the rounding that's shown, which is less than 0.05 either way.
 17. Rules 5, 6, 10 and 11 hold for the cash too. An invoice's refunds never come to more than its amount to pay, and come to exactly that once every line is credited. No refund is negative, though its rounding may be, and a later note never changes one.
 18. Cash rounding changes nothing that's printed but its own table. Without it, there's no table.
+19. Every old amount or share that a discount's reason quotes is one that the older routine really gave.
+20. An account never lists a discount whose amount and shares are the same in both routines.
 
 ## Other rules
 - A fixed discount that's more than its lines have left is refused.
@@ -38,9 +40,10 @@ None.
 - An invoice is refused for an unknown field, a date in the year 0000, a line number that isn't on it, a credit note number that's listed twice, or a credit for more units than are left.
 - Nothing is printed for a file that's refused, and the other files are still done. It doesn't use up its invoice number.
 - Invoice numbers and credit note numbers are compared exactly, spaces and control characters included, so A1 and a1 differ. Different invoices may share a credit note number.
-- A reason says that totals follow from the lines only if they moved by just the lines' sum.
+- A reason says that totals follow from the lines only if they moved by just the lines' sum. Where neither that nor a percentage's working explains a discount's step, "it shifts the old totals, which are rounded on their own".
+- If the older routine gave a share where the corrected lines have nothing left, the reason begins "its share of 0.00 is 0.00". If it gave nothing for a fixed discount, the lines' reasons quote that, and the totals' doesn't.
 - If a line's Tax step moves its net amount and tax by other than it moves its total, the reason ends with ", and the older routine rounds net, tax and total separately". No other row's reason says so.
 - The other steps keep their pennies and reasons by rate, and lead to the by-line figures. Tax by rate is listed only where it moves something, and in the totals it "follows from the lines".
 - On a line, Tax by rate gives the group's working, the line's own exact tax, what it got and its by-line tax. The working has ", less … credited before" just if an earlier note has an item in that group, even if that's 0.00.
 - A line whose steps cancel out is still shown in the account.
-- If the old figures for a document come to more than 10^16, as they can once an old line is below zero, the file is refused. `--documents-only` still prints it.
+- If the old figures for a document come to more than 10^16, as they can once an old line is below zero, the file is refused. So it is if a discount's old amount and shares do, or the figures after any step. `--documents-only` still prints it.

@@ -54,6 +54,8 @@ Wherever a step rounds an amount, it goes to the nearest cent, and a half goes u
 
 To find the step behind a penny, `penny` has the older routine price the invoice again and again, with one more step done the new way each time. What changes between two runs belongs to that step. So if a penny of discount also moves the tax, both are traced to the discount.
 
+Each discount is compared with the amount and shares that the older routine really gave for it. Its step replaces just those with the corrected ones, and later discounts keep their old ones until their own steps. So a discount that both routines agree on is never listed, and [two that cancel out](test/stacked/shop.txt) are both shown.
+
 ## Rounding tax by rate
 By line, a rate's tax can differ from that rate of its whole net amount. At 20%, three lines of 0.12 bear 0.06, where 20% of 0.36 would be 0.07. By rate, they bear 0.07.
 

@@ -4,12 +4,11 @@
 import ./account { Account, Stage, ends_at, starts_at }
 import ./bill { Bill }
 import ./books { Books }
-import ./discounts { left_after }
 import ./invoice { Invoice }
 import ./legacy { Legacy, OldInvoice, OldSpread }
 
 pub data Comparison {
-  // How the older routine would spread each discount, if all before it were done the new way.
+  // What the older routine really gave for each discount.
   old_spreads: List<OldSpread>,
   invoice: Account,
   credit_notes: List<Account>,
@@ -40,9 +39,8 @@ pub fn compare(invoice: Invoice, bill: Bill, books: Books) -> Comparison {
 
   old_invoice = OldInvoice.new(invoice)
   var old_spreads = List<OldSpread>()
-  for index, discount in invoice.discounts {
-    spread = bill.spreads[index]
-    old_spreads.push(Legacy.spread(discount, left_after(bill.spreads[..index], bill.listed)))
+  for index, spread in bill.spreads {
+    old_spreads.push(old_invoice.spread(index))
 
     // Where the routines agree on a discount, another run would only repeat the last one.
     if old_spreads[index] == OldSpread { amount: spread.amount, shares: spread.shares } { continue }

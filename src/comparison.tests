@@ -27,12 +27,12 @@ test "among stacked discounts, only the one that lost the penny is named" {
   expect account.rows.map(steps) == [[:discount(1)], [], []]
 }
 
-test "a line can feel a discount that excludes it, through a later one" {
+test "a line's penny is traced to the share that differs, and not to a discount that excludes it" {
   // The old shares of the first come to nothing. So the second gives line 4 half of 0.99, where it
   // should get 100 / 199 of it. The old line is then 0.49 off, and the new one 0.50.
   lines = [line(0.33), line(0.33), line(0.34), line(1)]
   account = compared(invoice_of(lines, [offer(:amount(0.01), [4]), offer(:amount(0.99))])).invoice
-  expect steps(account.rows[3]) == [:discount(0)]
+  expect steps(account.rows[3]) == [:discount(1)]
   expect account.rows[3].start.discount == 0.49 and account.rows[3].end.discount == 0.5
 }
 

@@ -106,13 +106,6 @@ fn Explainer.totals_reason(self, account: Account, move: Move) -> Text {
 
   lines = add_up(account.rows.map(trail => trail.change_at(step)))
   if change == lines { return "follows from the lines" }
-
-  // An invoice's old discount is the sum of its discounts' sizes, so one of those must have
-  // changed.
-  if change.discount != 0 and change.discount != lines.discount {
-    return "the lines' shares changed, which shifts a later discount"
-  }
-
   "it shifts the old totals, which are rounded on their own"
 }
 
@@ -120,16 +113,13 @@ fn Explainer.share_reason(self, index: Int, line: Int) -> Text {
   spread = @bill.spreads[index]
   share = spread.shares[line - 1]
   old_share = @compared.old_spreads[index].shares[line - 1]
-  if share == old_share {
-    return "other lines' shares changed, which shifts a later discount"
-  }
-
   before = left_after(@bill.spreads[..index], @bill.listed)[line - 1]
-  working = "its share of {written(spread.amount)} is "
-    + sharing(spread.amount, before.units, spread.base.units, share, old_share)
 
-  moved = @compared.invoice.rows[line - 1].change_at(:discount(index)).discount
-  if moved == share - old_share { working } else { "{working}, and a later discount shifts too" }
+  // The older routine may have shared out a stray penny where the corrected lines have nothing
+  // left. Each line's part is then nothing.
+  (part, whole) = if spread.base == 0 { (0, 1) } else { (before.units, spread.base.units) }
+  "its share of {written(spread.amount)} is "
+    + sharing(spread.amount, part, whole, share, old_share)
 }
 
 fn part_reason(charge: Charge, row: Row) -> Text {

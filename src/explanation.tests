@@ -32,16 +32,21 @@ test "a percentage that a float rounded down" {
 test "an excluded line isn't said to have had a share" {
   lines = [line(0.33), line(0.33), line(0.34), line(1)]
   expect explained(invoice_of(lines, [offer(:amount(0.01), [4]), offer(:amount(0.99))])).contains(
-    "Line 4, old 0.49 0.51 0.10 0.61\nDiscount 1, Offer +0.01 -0.01 -0.01 other lines' shares changed"
+    "Line 4, old 0.49 0.51 0.10 0.61\nDiscount 2, Offer +0.01 -0.01 -0.01 "
+      + "its share of 0.99 is 0.4974...: 0.50 with a spare cent, not 0.49\nLine 4, corrected"
   )
 }
 
 test "totals aren't said to follow from lines that didn't move" {
   // The old shares of 10.00 leave 20.01, and the second discount then takes all of that.
   offers = [offer(:amount(10)), offer(:percent(100))]
-  expect explained(invoice_of([line(10), line(10), line(10)], offers)).lines()[1..4] == [
+  expect explained(invoice_of([line(10), line(10), line(10)], offers)).lines()[1..8] == [
+    "Line 1, old 10.00 0.00 0.00 0.00",
+    "Discount 1, Offer +0.01 -0.01 -0.01 its share of 10.00 is 3.3333...: 3.34 with a spare cent, not 3.33",
+    "Discount 2, Offer -0.01 +0.01 +0.01 its share of 20.00 is 6.66: 6.66 with no spare cent, not 6.67",
+    "Line 1, corrected 10.00 0.00 0.00 0.00",
     "Totals, old 30.01 -0.01 0.00 -0.01",
-    "Discount 1, Offer -0.01 +0.01 +0.01 the lines' shares changed, which shifts a later discount",
+    "Discount 2, Offer -0.01 +0.01 +0.01 100% of 20.00 is 20.00: 20.00 off, not 20.01",
     "Totals, corrected 30.00 0.00 0.00 0.00",
   ]
 }
@@ -57,7 +62,9 @@ test "a percentage that went up isn't the reason for totals that went down" {
   prices: List<Amount> = [0.25, 1.75, 2.75]
   lines = prices.map(price => line(price, category: "exempt"))
   expect explained(invoice_of(lines, [offer(:percent(10)), offer(:percent(50))])).contains(
-    "Totals, old 2.62 2.13 0.00 2.13\nDiscount 1, Offer -0.01 +0.01 +0.01 follows from the lines"
+    "Totals, old 2.62 2.13 0.00 2.13\n"
+      + "Discount 1, Offer +0.01 -0.01 -0.01 10% of 4.75 is 0.475: 0.48 off, not 0.47\n"
+      + "Discount 2, Offer -0.01 +0.01 +0.01 50% of 4.27 is 2.135: 2.14 off, not 2.15\n"
   )
 }
 
@@ -65,9 +72,24 @@ test "a share that went up isn't the whole reason for a line that went down" {
   lines = [line(1.25, category: "exempt"), line(3, category: "exempt")]
   offers = [offer(:percent(10)), offer(:amount(1)), offer(:percent(50))]
   expect explained(invoice_of(lines, offers)).contains(
-    "-0.01 +0.01 +0.01 its share of 0.43 is 0.1264...: 0.13 with a spare cent, not 0.12, "
-      + "and a later discount shifts too"
+    "Discount 1, Offer +0.01 -0.01 -0.01 its share of 0.43 is 0.1264...: 0.13 with a spare cent, not 0.12\n"
+      + "Discount 2, Offer -0.01 +0.01 +0.01 its share of 1.00 is 0.2931...: 0.29 with no spare cent, not 0.30\n"
   )
+}
+
+test "an old share of a discount that has nothing left to come off" {
+  // The old shares of the first three leave a penny on each line.
+  offers = [offer(:amount(10)), offer(:amount(10)), offer(:amount(10)), offer(:percent(100))]
+  text = explained(invoice_of([line(10), line(10), line(10)], offers))
+  expect text.count("its share of 0.00 is 0.00: 0.00 with no spare cent, not 0.01") == 3
+  expect text.contains("100% of 0.00 is 0.00: 0.00 off, not 0.03")
+}
+
+test "a fixed discount that the older routine had nothing left for" {
+  lines = [line(0.01), line(0.01), line(0.01)]
+  text = explained(invoice_of(lines, [offer(:amount(0.02)), offer(:amount(0.01))]))
+  expect text.contains("its share of 0.01 is 0.01: 0.01 with no spare cent, not 0.00")
+  expect text.contains("Discount 2, Offer +0.01 -0.01 -0.01 follows from the lines")
 }
 
 test "a penny that floats lose in a long credit note's totals is put down to those totals" {

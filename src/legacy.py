@@ -63,28 +63,39 @@ def price(invoice):
     return [to_priced(rows) for rows in billing.price(to_invoice(invoice))]
 
 
+def take_off(amounts, shares):
+    for at, share in shares.items():
+        amounts[at] = round(amounts[at] - share, 2)
+
+
 class OldInvoice:
     def __init__(self, invoice):
         self.invoice = to_invoice(invoice)
 
-        # Each discount is only given the lines that it covers. The others would add nothing to its
-        # base and get no share, and going through them all is slow where each line has its own.
-        indexes = range(len(invoice.lines))
-        self.discounts = [
-            ({**discount, "excludes": ()}, [at for at in indexes if at + 1 not in discount["excludes"]])
-            for discount in self.invoice["discounts"]
-        ]
+        # Each discount's size, and its shares by the line's index. Lines that get nothing are left
+        # out, since going through them all is slow where each line has its own discount.
+        self.spreads = []
+        amounts = [round(line["quantity"] * line["unit_price"], 2) for line in self.invoice["lines"]]
+        for discount in self.invoice["discounts"]:
+            off, shares = billing.spread(discount, amounts)
+            shares = {at: share for at, share in enumerate(shares) if share}
+            take_off(amounts, shares)
+            self.spreads.append((off, shares))
 
     @staticmethod
     def new(invoice):
         return OldInvoice(invoice)
 
+    def spread(self, index):
+        off, shares = self.spreads[index]
+        amount, *shares = to_money([off, *(shares.get(at, 0.0) for at in range(len(self.invoice["lines"])))])
+        return OldSpread(amount, shares)
+
     def price_after(self, given, left):
         amounts, total = to_floats(left), billing.add_up(to_floats(given))
-        for discount, covered in self.discounts[len(given) :]:
-            after, total = billing.apply_discounts([discount], [amounts[at] for at in covered], total)
-            for at, amount in zip(covered, after):
-                amounts[at] = amount
+        for off, shares in self.spreads[len(given) :]:
+            take_off(amounts, shares)
+            total += off
         return [to_priced(rows) for rows in billing.documents(self.invoice, amounts, total)]
 
 
@@ -92,9 +103,3 @@ def price_credits(invoice, amounts):
     old = to_invoice(invoice)
     notes = zip(old["credit_notes"], amounts, strict=True)
     return [to_priced(billing.figures(old, items, to_floats(parts))) for items, parts in notes]
-
-
-def spread(discount, before):
-    off, shares = billing.spread(to_discount(discount), to_floats(before))
-    amount, *shares = to_money([off, *shares])
-    return OldSpread(amount, shares)

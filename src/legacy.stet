@@ -1,7 +1,6 @@
 // The way in to the older Python module, legacy/billing.py. legacy.py answers the port.
 import glue
 import time
-import ./discounts { Discount }
 import ./document { Figures }
 import ./invoice { Invoice }
 import ./money { Amount, Money, Percent }
@@ -26,15 +25,17 @@ pub port Legacy {
 
   OldInvoice.new(invoice: Invoice) readonly -> OldInvoice
 
+  // Returns what the older routine, left to itself, gives for the discount at this index.
+  OldInvoice.spread(self, index: Int) readonly -> OldSpread fails glue.LibraryError
+
   // Like `price`, taking over after the first few discounts, which gave `given` and left `left`.
+  // The later ones aren't spread again, and keep their old amounts and shares.
   OldInvoice.price_after(self, given: [Amount], left: [Amount]) readonly -> List<Priced>
     fails glue.LibraryError
 
   // Returns each credit note's figures, taking over once its items' amounts are known.
   price_credits(invoice: Invoice, amounts: [List<Money>]) readonly -> List<Priced>
     fails glue.LibraryError
-
-  spread(discount: Discount, before: [Amount]) readonly -> OldSpread fails glue.LibraryError
 }
 
 pub data NoRate { line: Int, reason: Text }

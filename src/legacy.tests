@@ -34,8 +34,7 @@ const old_third = Figures { discount: 3.33, net: 6.67, tax: 1.33, total: 8 }
 const first_third = Figures { discount: 3.34, net: 6.66, tax: 1.33, total: 7.99 }
 
 test "the old figures arrive as they are, though they don't add up" {
-  expect Legacy.spread(offer(:amount(10)), [10, 10, 10])
-    == OldSpread { amount: 10, shares: [3.33, 3.33, 3.33] }
+  expect OldInvoice.new(thirds()).spread(0) == OldSpread { amount: 10, shares: [3.33, 3.33, 3.33] }
   expect Legacy.price(thirds()) == [
     Priced {
       rows: [old_third, old_third, old_third],
@@ -52,6 +51,15 @@ test "the older routine can take over at any point" {
     == [first_third, old_third, old_third]
   expect Legacy.price_credits(thirds(), [[6.66]])
     == [Priced { rows: [first_third], totals: first_third }]
+}
+
+test "a later discount keeps what it was given, once an earlier one is corrected" {
+  // Spread again over 4.46, the second would come to 1.11.
+  old_invoice = OldInvoice.new(invoice_of([line(4.7)], [offer(:percent(5)), offer(:percent(25))]))
+  expect old_invoice.spread(1) == OldSpread { amount: 1.12, shares: [1.12] }
+
+  figures = Figures { discount: 1.36, net: 3.34, tax: 0.67, total: 4.01 }
+  expect old_invoice.price_after([0.24], [4.46]) == [Priced { rows: [figures], totals: figures }]
 }
 
 test "old figures that run away are a failure and not a crash" {

@@ -168,14 +168,17 @@ def random_day(country):
     return max(starts[0], rng.choice(starts) + timedelta(rng.choice([-1, 0, rng.randint(1, 6000)])))
 
 
-def random_discounts(left):
+def random_discounts(left, is_used_up):
     """Returns discounts for lines that stand at `left`, and how each is spread."""
-    discounts, spreads = [], []
-    for name in ["Trade", "Voucher", "Sale", "Loyalty"][: rng.randint(0, 4)]:
-        excludes = [n for n in range(1, len(left) + 1) if rng.random() < 0.25]
+    discounts, spreads, old_left = [], [], left
+    for name in ["Trade", "Voucher", "Sale", "Loyalty"][: 4 if is_used_up else rng.randint(0, 4)]:
+        excludes = [n for n in range(1, len(left) + 1) if rng.random() < 0.25 and not is_used_up]
         rng.shuffle(excludes)
         weights = [0 if n in excludes else amount for n, amount in enumerate(left, 1)]
-        if rng.random() < 0.5:
+        if is_used_up and name in ("Sale", "Loyalty"):
+            amount = sum(weights)
+            off = {"amount": amount / 100} if name == "Sale" else {"percent": 100}
+        elif rng.random() < 0.5:
             off = {"percent": rng.choice([0, 5, 10, 12.5, 33.3333, 50, 100])}
             amount = nearest(sum(weights) * Fraction(str(off["percent"])) / 100)
         else:
@@ -184,9 +187,11 @@ def random_discounts(left):
         discounts.append({"name": name, "off": off, "excludes": excludes})
 
         shares = share_out(amount, weights)
-        old_amount, old_shares = billing.spread({**off, "excludes": excludes}, [each / 100 for each in left])
+        old_amount, old_shares = billing.spread({**off, "excludes": excludes}, [each / 100 for each in old_left])
+        old_shares = [cents(each) for each in old_shares]
         left = [before - share for before, share in zip(left, shares)]
-        spreads.append(Spread(amount, weights, shares, left, cents(old_amount), [cents(each) for each in old_shares]))
+        old_left = [before - share for before, share in zip(old_left, old_shares)]
+        spreads.append(Spread(amount, weights, shares, left, cents(old_amount), old_shares))
     return discounts, spreads
 
 
@@ -207,8 +212,11 @@ def random_notes(charges, day):
     return notes, documents
 
 
-def random_case(number, is_crowded=False):
-    """A crowded invoice has more lines and just one category, so that its groups are long."""
+def random_case(number, is_crowded=False, is_used_up=False):
+    """A crowded invoice has more lines and just one category, so that its groups are long.
+
+    On one that's used up, the Sale takes all that's left, and Loyalty any penny that the older routine still has.
+    """
     country = rng.choice(list(RATES))
     day = random_day(country)
     top = rng.choice([5, 300, 100_000, 10**12])
@@ -224,7 +232,7 @@ def random_case(number, is_crowded=False):
         for letter in ascii_uppercase[: rng.randint(1, 26 if is_crowded else 8)]
     ]
     listed = [cents(line["unit_price"]) * line["quantity"] for line in lines]
-    discounts, spreads = random_discounts(listed)
+    discounts, spreads = random_discounts(listed, is_used_up)
     charges = [
         Charge(
             line["description"],
@@ -350,11 +358,13 @@ def stages(case):
     old = old_invoice(case.invoice)
     staged = [{"old": in_cents(rows)} for rows in billing.price(old)]
 
-    given = 0.0
-    for index, spread in enumerate(case.spreads):
-        given += spread.amount / 100
-        rest = billing.apply_discounts(old["discounts"][index + 1 :], [each / 100 for each in spread.left], given)
-        for by_step, rows in zip(staged, billing.documents(old, *rest), strict=True):
+    for index in range(len(case.spreads)):
+        mixed = [(each.amount, each.shares) for each in case.spreads[: index + 1]]
+        mixed += [(each.old_amount, each.old_shares) for each in case.spreads[index + 1 :]]
+        given = billing.add_up(amount / 100 for amount, _ in mixed)
+        taken = add_up(shares for _, shares in mixed)
+        left = [(charge.unit_price * charge.quantity - off) / 100 for charge, off in zip(case.charges, taken)]
+        for by_step, rows in zip(staged, billing.documents(old, left, given), strict=True):
             by_step[index] = in_cents(rows)
 
     for by_step, rows, items in zip(staged[1:], case.by_line[1:], old["credit_notes"], strict=True):
@@ -380,19 +390,11 @@ def rounding(amount):
     return exactly(amount) + (f": {written(nearest(amount))}" if amount % 1 else "")
 
 
-def share_reason(spread, index, moved):
-    """`moved` is how far the step moves the line's discount on the invoice."""
-    share, old_share = spread.shares[index], spread.old_shares[index]
-    if share == old_share:
-        seen["a knock-on"] += 1
-        assert spread.shares != spread.old_shares
-        return "other lines' shares changed, which shifts a later discount"
-
-    exact = Fraction(spread.amount * spread.weights[index], sum(spread.weights))
+def share_reason(spread, index):
+    share, old_share, base = spread.shares[index], spread.old_shares[index], sum(spread.weights)
+    seen["a share of nothing"] += base == 0
+    exact = Fraction(spread.amount * spread.weights[index], base) if base else 0
     outcome = f"{written(share)} with {'a' if share > exact else 'no'} spare cent, not {written(old_share)}"
-    if moved != share - old_share:
-        seen["a share and a knock-on"] += 1
-        outcome += ", and a later discount shifts too"
     return f"its share of {written(spread.amount)} is {exactly(exact)}: {outcome}"
 
 
@@ -416,9 +418,9 @@ def rate_reason(case, document, at):
     return f"{working}; its own tax is {exactly(exact)}: {outcome}, not {written(case.by_line[document][at].figures[2])}"
 
 
-def row_reason(case, row, step, change, invoice_changes):
+def row_reason(case, row, step, change):
     if isinstance(step, int):
-        return share_reason(case.spreads[step], row.index, invoice_changes[step][row.index][0])
+        return share_reason(case.spreads[step], row.index)
 
     charge, units = case.charges[row.index], row.earlier + row.units
     if step == "Part returned":
@@ -441,20 +443,16 @@ def totals_reason(case, step, moved):
     *lines, totals = moved
     if step == "Adding up":
         return "the totals are the sum of the rounded lines"
-    if isinstance(step, int) and 0 != totals[0] == (spread := case.spreads[step]).amount - spread.old_amount:
+    percent = case.invoice["discounts"][step]["off"].get("percent") if isinstance(step, int) else None
+    if percent and 0 != totals[0] == (spread := case.spreads[step]).amount - spread.old_amount:
         seen["a percentage"] += 1
-        percent, base = case.invoice["discounts"][step]["off"]["percent"], sum(spread.weights)
+        base = sum(spread.weights)
         outcome = f"{written(spread.amount)} off, not {written(spread.old_amount)}"
         return f"{percent}% of {written(base)} is {exactly(base * Fraction(str(percent)) / 100)}: {outcome}"
     if totals == add_up(lines):
         return "follows from the lines"
-    if totals[0] in (0, add_up(lines)[0]):
-        seen["the totals' own rounding"] += 1
-        return "it shifts the old totals, which are rounded on their own"
-
-    seen["a knock-on in the totals"] += 1
-    assert spread.shares != spread.old_shares and case.spreads[step + 1 :]
-    return "the lines' shares changed, which shifts a later discount"
+    seen["the totals' own rounding"] += 1
+    return "it shifts the old totals, which are rounded on their own"
 
 
 def changes(by_step):
@@ -465,7 +463,7 @@ def changes(by_step):
     }
 
 
-def trails(case, document, by_step, invoice_changes):
+def trails(case, document, by_step):
     """Returns the account's blocks: one for each row that any step moves, and one for the totals."""
     blocks = []
     for at, row in enumerate([*case.documents[document], None]):
@@ -475,7 +473,7 @@ def trails(case, document, by_step, invoice_changes):
                 if step == "Tax by rate":
                     reason = rate_reason(case, document, at) if row else "follows from the lines"
                 elif row:
-                    reason = row_reason(case, row, step, moved[at], invoice_changes)
+                    reason = row_reason(case, row, step, moved[at])
                 else:
                     reason = totals_reason(case, step, moved)
                 moves.append((step_name(case, step), moved[at], reason))
@@ -630,7 +628,7 @@ def check_document(text, case, at, staged, allowed_steps):
     sections = text.strip().split("\n\n")
     assert [read_cells(section) for section in sections[: len(tables)]] == tables
     blocks = read_trails(text)
-    assert blocks == trails(case, at, staged[at], changes(staged[0]))
+    assert blocks == trails(case, at, staged[at])
     assert "\n".join(sections[len(tables) + 1 :]).splitlines() == old_gaps(old)
 
     # The rest doesn't rely on the model's stages and reasons, which share their idea with the program's.
@@ -643,6 +641,7 @@ def check_document(text, case, at, staged, allowed_steps):
         assert add_up([start, *(change for _, change, _ in moves)]) == end
         assert len(set(steps)) == len(steps) and set(steps) <= allowed_steps
         seen.update("by rate" if step == "Tax by rate" else step.split()[0] for step in steps)
+        seen["discounts that cancel out"] += start == end and all(step.startswith("Discount") for step in steps)
         if start != end:
             explained.append((label, start, end))
 
@@ -738,8 +737,7 @@ cases = [random_case(f"INV-{at}") for at in range(2500)]
 check_run(cases, [])
 assert all(seen[kind] > 100 for kind in ["Discount", "Part", "Adding", "Tax", "a change of rate"]), seen
 assert seen["separate rounding"] > 20, seen
-assert all(seen[kind] > 20 for kind in ["a knock-on", "a percentage", "a knock-on in the totals"]), seen
-assert seen["the totals' own rounding"] > 20 and seen["a share and a knock-on"] > 0, seen
+assert all(seen[kind] > 20 for kind in ["a percentage", "the totals' own rounding", "discounts that cancel out"]), seen
 
 crowded = [random_case(f"LONG-{at}", is_crowded=True) for at in range(200)]
 check_run([by_rate(case) for case in cases[:1000] + crowded], ["--tax-by-rate"])
@@ -748,6 +746,9 @@ assert seen["by rate"] > 100 and seen["a group's earlier tax"] > 100 and seen["a
 check_run([in_cash(case) for case in cases[:300]], [])
 check_run([in_cash(by_rate(case)) for case in cases[300:600]], ["--tax-by-rate"])
 assert all(seen["cash rounded by", change] > 20 for change in range(-4, 5)), seen
+
+check_run([random_case(f"FREE-{at}", is_used_up=True) for at in range(200)], [])
+assert seen["a share of nothing"] > 5, seen
 
 for _ in range(20):
     check_huge_invoice()
