@@ -361,6 +361,7 @@ test "invoices in yen and dinars are refused, and one in kronor is printed" with
 // Invoices, and what the owner says that each run prints.
 const by_rate_files = embed "../test/by_rate/"
 const cash_files = embed "../test/cash/"
+const field_files = embed "../test/fields/"
 const stacked_files = embed "../test/stacked/"
 
 fn file_in(files: [(Str, [u8])], name: Str) -> Text {
@@ -380,6 +381,17 @@ test "stacked discounts are compared with what the older routine really gave" wi
   with_files(stacked_files, () => {
     expect run_command("{name}.json")
       == CommandResult { stdout: file_in(stacked_files, "{name}.txt") }
+  })
+}
+
+test "white space doesn't get a currency past the list, and isn't in the refusal" with scenarios {
+  with_files(field_files, () => {
+    expect run_command("--documents-only yen.json dinar.json label.json") == CommandResult {
+      exit_code: 1,
+      stdout: file_in(field_files, "label.txt"),
+      stderr: "penny: yen.json: the currency JPY doesn't have two decimal places\n"
+        + "penny: dinar.json: the currency kwd doesn't have two decimal places\n",
+    }
   })
 }
 

@@ -1,0 +1,8 @@
+{
+  "number": "Y2", "customer": "Harbour Books", "date": "2026-03-02", "country": "GB", "currency": "\t kwd\r\n",
+  "lines": [
+    {"description": "Fan", "unit_price": 101, "quantity": 1, "category": "standard", "includes_tax": false}
+  ],
+  "discounts": [],
+  "credit_notes": []
+}
