@@ -62,6 +62,15 @@ test "a code of three letters, in any case, is priced just if its smallest unit 
   expect wrong == []
 }
 
+test "whatever white space is around a code, it's priced just if its smallest unit is a cent" {
+  code = each("JPY", "kwd", "Clf", "GBP", "sek")
+  spaces = ["", " ", "\t", "\r", "\n", "\r\n \t "]
+  has_cents = messages.Money.minor(1, code.upper_ascii()).amount == "0.01"
+  expect is_priced_in("{each(spaces)}{code}{each(spaces)}") == has_cents
+}
+
 test "any other currency is only a label" {
-  expect is_priced_in(each("", "€", "Yen", "JP", "JPYX", "JPY KWD"))
+  expect is_priced_in(
+    each("", "€", "Yen", "JP", "JPYX", "JPY KWD", "J PY", "JPY\u{b}", "JPY\u{c}", "JPY\u{a0}")
+  )
 }
