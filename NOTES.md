@@ -36,7 +36,7 @@ None.
 - Cash rounding goes by the corrected totals, on credit notes that were already paid too. What was rounded by hand at the time isn't known, and isn't made up for.
 - Tax rates are those of the invoice's date, on its credit notes too.
 - Of the credit notes that are out of date order, the refusal names the first. If that one is dated before both its invoice and the note ahead of it, the reason is the invoice.
-- A currency that's refused is spelled as the file spells it. Only the bare code is refused, so "Yen" and "JPY " are labels.
+- A currency that's refused is spelled as the file spells it, without the white space around it. Only the code is refused, so "Yen" and "J PY" are labels.
 - An invoice is refused for an unknown field, a date in the year 0000, a line number that isn't on it, a credit note number that's listed twice, or a credit for more units than are left.
 - Nothing is printed for a file that's refused, and the other files are still done. It doesn't use up its invoice number.
 - Invoice numbers and credit note numbers are compared exactly, spaces and control characters included, so A1 and a1 differ. Different invoices may share a credit note number.

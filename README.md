@@ -39,7 +39,7 @@ A file holds one invoice in JSON, like [examples/bookshop.json](examples/booksho
 
 Prices are in whole cents, and quantities in whole units. An invoice's prices may come to 1,000,000,000,000.00 at most, since the old floats lose whole cents not far above that. List all of an invoice's credit notes, in the order that they were issued. A file is refused if a note is dated before its invoice, or before the note ahead of it. A note may have the invoice's date, and notes of one day are priced as they're listed.
 
-These currencies don't have two decimal places, and are refused in any case of letters: BHD, BIF, CLF, CLP, DJF, GNF, IQD, ISK, JOD, JPY, KMF, KRW, KWD, LYD, OMR, PYG, RWF, TND, UGX, UYI, UYW, VND, VUV, XAF, XOF and XPF. Any other currency is only a label.
+These currencies don't have two decimal places, and are refused in any case of letters, with or without white space around them: BHD, BIF, CLF, CLP, DJF, GNF, IQD, ISK, JOD, JPY, KMF, KRW, KWD, LYD, OMR, PYG, RWF, TND, UGX, UYI, UYW, VND, VUV, XAF, XOF and XPF. Any other currency is only a label. White space means spaces, tabs, carriage returns and line feeds.
 
 ## The steps
 Wherever a step rounds an amount, it goes to the nearest cent, and a half goes up.

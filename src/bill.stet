@@ -2,7 +2,7 @@
 import ./discounts { Spread, all_fit, given, is_stack, left_after }
 import ./document { Column, Document, Figures, Row, cents }
 import ./groups { Group }
-import ./invoice { Date, Invoice, Line, Quantity }
+import ./invoice { Date, Invoice, Line, Quantity, trimmed }
 import ./money { Amount, Money, fraction, has_cents, is_rounded, max_amount }
 import ./tax { Rate, is_tax_on, tax_on }
 
@@ -103,7 +103,7 @@ pub fn Bill.new(invoice: Invoice, rates: [Rate]) -> Bill {
   // Every valid invoice is accepted, and no other.
   claim never panics
   claim succeeds
-    == (has_cents(invoice.currency)
+    == (has_cents(trimmed(invoice.currency))
       and excludes_own_lines(invoice)
       and is_within_limit(invoice.lines)
       and if listed_amounts(invoice.lines) returns listed { all_fit(invoice.discounts, listed) })
@@ -149,7 +149,8 @@ pub fn Bill.new(invoice: Invoice, rates: [Rate]) -> Bill {
     }
   }
 
-  if not has_cents(invoice.currency) { fail Problem.no_cents(invoice.currency) }
+  currency = trimmed(invoice.currency)
+  if not has_cents(currency) { fail Problem.no_cents(currency) }
   check_exclusions(invoice)
   listed = listed_amounts(invoice.lines)
   spreads = discounts.stack(invoice.discounts, listed)

@@ -41,3 +41,8 @@ pub data Invoice {
 }
 
 Invoice is Json { null_is_none = false }
+
+// Only these count. std's `trim` and `is_blank` know more.
+const white_space = ascii_set(" \t\r\n")
+
+pub fn trimmed(field: Str) -> Str { field.trim_chars(white_space) }
