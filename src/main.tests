@@ -395,6 +395,22 @@ test "white space doesn't get a currency past the list, and isn't in the refusal
   })
 }
 
+test "a file with a blank field is refused, and uses no number" with scenarios {
+  option = each("", "--documents-only")
+  output = file_in(field_files, "right.txt")
+  with_files(field_files, () => {
+    expect run_command("{option} number.json customer.json currency.json note.json right.json")
+      == CommandResult {
+        exit_code: 1,
+        stdout: if option.is_empty() { output } else { output.replace(no_differences, "") },
+        stderr: "penny: number.json: the invoice number is blank\n"
+          + "penny: customer.json: the customer is blank\n"
+          + "penny: currency.json: the currency is blank\n"
+          + "penny: note.json: a credit note's number is blank\n",
+      }
+  })
+}
+
 table ByRate           | command: Str                  | output: Str {
   spare_cent           | "small.json"                  | "small.txt"
   file_outranks_option | "--documents-only --tax-by-rate silent.json line.json" | "silent.txt"
