@@ -46,3 +46,13 @@ Invoice is Json { null_is_none = false }
 const white_space = ascii_set(" \t\r\n")
 
 pub fn trimmed(field: Str) -> Str { field.trim_chars(white_space) }
+
+pub fn is_filled_in(field: Str) -> Bool {
+  claim result == field.bytes.any(byte => byte is not ' ' | '\t' | '\r' | '\n')
+
+  field.bytes.any(byte => not white_space.has(byte))
+}
+
+pub spec fn is_identified(invoice: Invoice) -> Bool {
+  is_filled_in(invoice.number) and is_filled_in(invoice.customer) and is_filled_in(invoice.currency)
+}

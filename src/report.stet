@@ -5,12 +5,14 @@ import ./bill { Bill }
 import ./books { Taxed }
 import ./cash { Cash }
 import ./document { Document, Figures }
-import ./invoice { CreditNote, Invoice }
+import ./invoice { CreditNote, Invoice, is_filled_in, is_identified }
 import ./money { Money, with_sign, written }
 import ./summary
 import ./tax { Rounding }
 
 pub fn invoice_text(invoice: Invoice, bill: Bill, taxed: Taxed) -> Text {
+  proved require is_identified(invoice)
+
   var sections: List<Text> = [
     heading(
       "Invoice {invoice.number}",
@@ -25,6 +27,8 @@ pub fn invoice_text(invoice: Invoice, bill: Bill, taxed: Taxed) -> Text {
 }
 
 pub fn credit_note_text(invoice: Invoice, bill: Bill, note: CreditNote, taxed: Taxed) -> Text {
+  proved require is_identified(invoice) and is_filled_in(note.number)
+
   details =
     "{invoice.customer}, {note.date}, in {invoice.currency}, against invoice {invoice.number}"
   [
