@@ -24,6 +24,7 @@ None.
 18. Cash rounding changes nothing that's printed but its own table. Without it, there's no table.
 19. Every old amount or share that a discount's reason quotes is one that the older routine really gave.
 20. An account never lists a discount whose amount and shares are the same in both routines.
+21. No document is printed with a blank number, customer or currency.
 
 ## Other rules
 - A fixed discount that's more than its lines have left is refused.

@@ -39,7 +39,9 @@ A file holds one invoice in JSON, like [examples/bookshop.json](examples/booksho
 
 Prices are in whole cents, and quantities in whole units. An invoice's prices may come to 1,000,000,000,000.00 at most, since the old floats lose whole cents not far above that. List all of an invoice's credit notes, in the order that they were issued. A file is refused if a note is dated before its invoice, or before the note ahead of it. A note may have the invoice's date, and notes of one day are priced as they're listed.
 
-These currencies don't have two decimal places, and are refused in any case of letters, with or without white space around them: BHD, BIF, CLF, CLP, DJF, GNF, IQD, ISK, JOD, JPY, KMF, KRW, KWD, LYD, OMR, PYG, RWF, TND, UGX, UYI, UYW, VND, VUV, XAF, XOF and XPF. Any other currency is only a label. White space means spaces, tabs, carriage returns and line feeds.
+These currencies don't have two decimal places, and are refused in any case of letters, with or without white space around them: BHD, BIF, CLF, CLP, DJF, GNF, IQD, ISK, JOD, JPY, KMF, KRW, KWD, LYD, OMR, PYG, RWF, TND, UGX, UYI, UYW, VND, VUV, XAF, XOF and XPF. Any other currency is only a label.
+
+A file is refused if its invoice number, its customer, its currency or a credit note's number is blank, which means empty or only white space. Here and around a currency, white space means spaces, tabs, carriage returns and line feeds. Text that's accepted keeps its white space.
 
 ## The steps
 Wherever a step rounds an amount, it goes to the nearest cent, and a half goes up.
@@ -89,8 +91,8 @@ The proofs start once an invoice has been read and its rates looked up. They sto
 Here, "charged" means what's on the corrected invoice, and the credit notes are the corrected ones in the same file. The proofs know nothing of what was really paid under the old figures, or of what another run printed. So an earlier note is only sure to stay the same if its invoice is unchanged, and its tax is rounded the same way.
 
 **What's accepted**
-- An invoice is priced unless its currency is on the list of those refused, its prices come to more than the limit, a discount excludes a line that isn't there, or a fixed discount is more than its lines have left. Those are always refused.
-- Credit notes are priced if they have different numbers, are in date order with none before the invoice, and credit only what was sold, and are refused otherwise.
+- An invoice is priced unless its number, customer or currency is blank, its currency is on the list of those refused, its prices come to more than the limit, a discount excludes a line that isn't there, or a fixed discount is more than its lines have left. Those are always refused.
+- Credit notes are priced if they have different numbers that aren't blank, are in date order with none before the invoice, and credit only what was sold, and are refused otherwise.
 - Pricing an invoice or its credit notes never crashes or overflows, by line or by rate.
 
 **Invoices**
@@ -133,7 +135,7 @@ Here, "charged" means what's on the corrected invoice, and the credit notes are 
 - That `--tax-by-rate` chooses the rounding for a file that doesn't.
 - That every credit note is printed, under its own number and date, and that each account and cash table is under its own document.
 - That cash rounding changes nothing but its own table.
-- Which currencies are on the list of those refused, and how high the limit on prices is.
+- Which currencies are on the list of those refused, that white space around one is ignored, and how high the limit on prices is.
 - Which credit note is named when several are out of order.
 - Reading the JSON, and refusing a file that's malformed or has no tax rate.
 - All of the Python, including that it returns the right rates and old figures, and giving each line its own rate as an exact percentage.

@@ -2,7 +2,7 @@
 import ./discounts { Spread, all_fit, given, is_stack, left_after }
 import ./document { Column, Document, Figures, Row, cents }
 import ./groups { Group }
-import ./invoice { Date, Invoice, Line, Quantity, trimmed }
+import ./invoice { Date, Invoice, Line, Quantity, is_filled_in, is_identified, trimmed }
 import ./money { Amount, Money, fraction, has_cents, is_rounded, max_amount }
 import ./tax { Rate, is_tax_on, tax_on }
 
@@ -75,6 +75,9 @@ pub type Bill {
   }
 
 pub type Problem =
+  | blank_number
+  | blank_customer
+  | blank_currency
   | no_cents(currency: Text)
   | too_much
   | excludes_missing_line(discount: Text, line: Int)
@@ -103,7 +106,8 @@ pub fn Bill.new(invoice: Invoice, rates: [Rate]) -> Bill {
   // Every valid invoice is accepted, and no other.
   claim never panics
   claim succeeds
-    == (has_cents(trimmed(invoice.currency))
+    == (is_identified(invoice)
+      and has_cents(trimmed(invoice.currency))
       and excludes_own_lines(invoice)
       and is_within_limit(invoice.lines)
       and if listed_amounts(invoice.lines) returns listed { all_fit(invoice.discounts, listed) })
@@ -148,6 +152,10 @@ pub fn Bill.new(invoice: Invoice, rates: [Rate]) -> Bill {
       if invoice.discounts.all(each => each.excludes.has(row.line)) { row.figures.discount == 0 }
     }
   }
+
+  if not is_filled_in(invoice.number) { fail Problem.blank_number }
+  if not is_filled_in(invoice.customer) { fail Problem.blank_customer }
+  if not is_filled_in(invoice.currency) { fail Problem.blank_currency }
 
   currency = trimmed(invoice.currency)
   if not has_cents(currency) { fail Problem.no_cents(currency) }

@@ -71,6 +71,6 @@ test "whatever white space is around a code, it's priced just if its smallest un
 
 test "any other currency is only a label" {
   expect is_priced_in(
-    each("", "€", "Yen", "JP", "JPYX", "JPY KWD", "J PY", "JPY\u{b}", "JPY\u{c}", "JPY\u{a0}")
+    each("€", "Yen", "JP", "JPYX", "JPY KWD", "J PY", "JPY\u{b}", "JPY\u{c}", "JPY\u{a0}")
   )
 }

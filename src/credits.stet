@@ -4,12 +4,13 @@ part proofs/credits
 
 import ./bill { Bill, Charge, more_units_cost_more }
 import ./document { Column, Document, Figures, Row, cents, column_sum, totals_are_column_sums }
-import ./invoice { CreditNote, Date, Item }
+import ./invoice { CreditNote, Date, Item, is_filled_in }
 import ./money { is_near }
 
 pub type Problem =
   | missing_line(note: Text, line: Int)
   | too_many(note: Text, line: Int, left: Int)
+  | blank_number
   | repeated(note: Text)
   | before_invoice(note: Text)
   | out_of_order(note: Text, ahead: Text)
@@ -59,8 +60,11 @@ spec fn is_in_proportion(row: Row, charges: [Charge]) -> Bool {
     }
 }
 
-spec fn has_distinct_numbers(notes: [CreditNote]) -> Bool {
-  every later in 0..notes.size, earlier in 0..later { notes[earlier].number != notes[later].number }
+spec fn have_own_numbers(notes: [CreditNote]) -> Bool {
+  (every note in notes { is_filled_in(note.number) })
+    and every later in 0..notes.size, earlier in 0..later {
+      notes[earlier].number != notes[later].number
+    }
 }
 
 spec fn are_in_date_order(notes: [CreditNote], invoiced: Date) -> Bool {
@@ -70,9 +74,9 @@ spec fn are_in_date_order(notes: [CreditNote], invoiced: Date) -> Bool {
     }
 }
 
-// Says that the notes have different numbers, are in date order, and credit only what was sold.
+// Says that the notes have their own numbers, are in date order, and credit only what was sold.
 pub spec fn are_valid(notes: [CreditNote], bill: Bill) -> Bool {
-  has_distinct_numbers(notes)
+  have_own_numbers(notes)
     and are_in_date_order(notes, bill.date)
     and (every note in notes, item in note.items { 1 <= item.line <= bill.charges.size })
     and every row in bill.document.rows { units_returned(notes, row.line) <= row.quantity }
@@ -225,7 +229,7 @@ pub proof fn credits_are_in_proportion(bill: Bill, notes: [CreditNote]) {
 
 // A note that was pasted twice would otherwise be paid twice.
 fn check_numbers(notes: [CreditNote]) {
-  claim succeeds == has_distinct_numbers(notes)
+  claim succeeds == have_own_numbers(notes)
 
   var seen = Set<Text>()
   for at, note in notes {
@@ -233,6 +237,7 @@ fn check_numbers(notes: [CreditNote]) {
       seen.has(number) == notes[..at].any(each => each.number == number)
     }
 
+    if not is_filled_in(note.number) { fail Problem.blank_number }
     if seen.has(note.number) { fail Problem.repeated(note.number) }
     seen.add(note.number)
   }

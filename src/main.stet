@@ -139,6 +139,9 @@ fn correct_file(file: cli.File, options: Options, given_in: Map<Text, Text>) -> 
       AlreadyGiven(given) => "invoice {given.number} was already given in {given.file}"
       legacy.NoRate(missing) => "invoice line {missing.line}: {missing.reason}"
       glue.LibraryError(error) => "the older routine failed: {error}"
+      bill.Problem(:blank_number) => "the invoice number is blank"
+      bill.Problem(:blank_customer) => "the customer is blank"
+      bill.Problem(:blank_currency) => "the currency is blank"
       bill.Problem(:no_cents(currency)) => "the currency {currency} doesn't have two decimal places"
       bill.Problem(:too_much) => "the prices come to more than {written(max_amount)}"
       bill.Problem(:excludes_missing_line(name, line)) =>
@@ -147,6 +150,7 @@ fn correct_file(file: cli.File, options: Options, given_in: Map<Text, Text>) -> 
         "credit note {note} credits line {line}, which isn't on the invoice"
       credits.Problem(:too_many(note, line, left)) =>
         "credit note {note} credits more of line {line} than the {left} left"
+      credits.Problem(:blank_number) => "a credit note's number is blank"
       credits.Problem(:repeated(note)) => "credit note {note} is listed twice"
       credits.Problem(:before_invoice(note)) => "credit note {note} is dated before its invoice"
       credits.Problem(:out_of_order(note, ahead)) =>

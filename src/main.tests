@@ -411,6 +411,36 @@ test "a file with a blank field is refused, and uses no number" with scenarios {
   })
 }
 
+// The example's fields that mustn't be blank.
+table Identifier | value: Str      | message: Str {
+  number         | "INV-1042"      | "the invoice number is blank"
+  customer       | "Harbour Books" | "the customer is blank"
+  currency       | "GBP"           | "the currency is blank"
+  first_note     | "CN-7"          | "a credit note's number is blank"
+  last_note      | "CN-8"          | "a credit note's number is blank"
+}
+
+test "a field is blank whichever white space it has" with scenarios {
+  field = each(Identifier.all)
+  blank = each("", " ", `\t`, `\r`, `\n`, ` \r\n\t `)
+  with_tool(() => {
+    write_file("bad.json", bookshop.replace(field.value, blank))
+    expect run_command("bad.json")
+      == CommandResult { exit_code: 1, stderr: "penny: bad.json: {field.message}\n" }
+  })
+}
+
+test "no other character is white space" {
+  source = bookshop.replace(each(Identifier.all).value, each(`\f`, `\u000b`, `\u00a0`, `\u200b`))
+  expect corrected(source.bytes, documents_only: true).text.count("===\n") == 3
+}
+
+test "a field that's accepted is printed with its spaces" {
+  value = each(Identifier.all).value
+  expect corrected(bookshop.replace(value, " {value} ").bytes, documents_only: false).text
+    == bookshop_output.replace(value, " {value} ")
+}
+
 table ByRate           | command: Str                  | output: Str {
   spare_cent           | "small.json"                  | "small.txt"
   file_outranks_option | "--documents-only --tax-by-rate silent.json line.json" | "silent.txt"
