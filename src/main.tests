@@ -448,6 +448,7 @@ table ByRate           | command: Str                  | output: Str {
   credit_notes         | "screws.json"                 | "screws.txt"
   tax_included         | "--tax-by-rate cafe.json"     | "cafe.txt"
   line_listed_twice    | "--documents-only twice.json" | "twice.txt"
+  credited_by_line     | "rate.json"                   | "rate.txt"
 }
 
 test "an invoice that's rounded by rate is printed in full" with scenarios {

@@ -55,7 +55,7 @@ Rate    Net   Tax
 
 Where the pennies went  Discount    Net    Tax  Total  Why
 Line 1, old                 0.47   3.85   0.38   4.23
-  Tax                             -0.01  +0.01         10% included in 6.34 is 0.5763...: 0.58, less 0.19 credited before
+  Tax                             -0.01  +0.01         10% included in 6.34 is 0.5763...: 0.58, less 0.19 that would have been credited by line
   Tax by rate                     +0.01  -0.01         10% included in 15.66 is 1.4236...: 1.42, less 0.19 credited before; its own tax is 0.3845...: 0.38 with no spare cent, not 0.39
 Line 1, corrected           0.47   3.85   0.38   4.23
 Totals, old                 1.50  12.32   1.23  13.55
