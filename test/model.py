@@ -651,6 +651,26 @@ def check_document(text, case, at, staged, allowed_steps):
     return printed[-1]
 
 
+def check_credited_before(notes):
+    """Looks up whatever a reason says was credited before, in the rows that were printed."""
+    by_line, by_group = Counter(), Counter()
+    for text in notes:
+        # A line that's listed twice has a figure for each of its rows.
+        credited, on_earlier_notes = set(), by_group.copy()
+        for line, *_, rate, _, net, tax, total in read_cells(text.split("\n\n")[1])[1:-1]:
+            label = f"Line {line}, old"
+            for step, figure in [("Part returned", total if "incl." in rate else net), ("Tax", tax)]:
+                credited.add((label, step, by_line[line, step]))
+                by_line[line, step] += cents(figure)
+            credited.add((label, "Tax by rate", on_earlier_notes[rate]))
+            by_group[rate] += cents(tax)
+
+        for (label, _, _), *moves, _ in read_trails(text):
+            for step, _, reason in moves:
+                if found := re.search(r"less (\S+) credited before", reason):
+                    assert (label, step, cents(found[1])) in credited, (label, step, reason)
+
+
 def printed_groups(text):
     """Adds up a printed document's rows by what's in their Rate column, such as "incl. 20%"."""
     groups = {}
@@ -703,6 +723,7 @@ def check_run(cases, options):
             staged = stages(case)
             assert len(parts) == len(staged)
             check_discounts(parts, case)
+            check_credited_before(parts[1:])
             for at, part in enumerate(parts):
                 totals.append(check_document(part, case, at, staged, allowed))
                 allowed |= {"Part returned", "Tax"}
