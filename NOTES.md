@@ -44,7 +44,7 @@ None.
 - A reason says that totals follow from the lines only if they moved by just the lines' sum. Where neither that nor a percentage's working explains a discount's step, "it shifts the old totals, which are rounded on their own".
 - If the older routine gave a share where the corrected lines have nothing left, the reason begins "its share of 0.00 is 0.00". If it gave nothing for a fixed discount, the lines' reasons quote that, and the totals' doesn't.
 - If a line's Tax step moves its net amount and tax by other than it moves its total, the reason ends with ", and the older routine rounds net, tax and total separately". No other row's reason says so.
-- The other steps keep their pennies and reasons by rate, and lead to the by-line figures. Tax by rate is listed only where it moves something, and in the totals it "follows from the lines".
+- The other steps keep their pennies by rate, and lead to the by-line figures. They keep their reasons too, except that a Tax step says ", less … that would have been credited by line", even if just that was credited. Tax by rate is listed only where it moves something, and in the totals it "follows from the lines".
 - On a line, Tax by rate gives the group's working, the line's own exact tax, what it got and its by-line tax. The working has ", less … credited before" just if an earlier note has an item in that group, even if that's 0.00.
 - A line whose steps cancel out is still shown in the account.
 - If the old figures for a document come to more than 10^16, as they can once an old line is below zero, the file is refused. So it is if a discount's old amount and shares do, or the figures after any step. `--documents-only` still prints it.

@@ -10,7 +10,7 @@ import ./groups { Group }
 import ./invoice { Invoice }
 import ./money { Amount, Money, fraction, hundred_percent, percent_text, written }
 import ./report { figure_cells }
-import ./tax
+import ./tax { Rounding }
 
 // What the reasons for an invoice's differences, and its credit notes', are drawn from.
 pub data Explainer { invoice: read Invoice, bill: read Bill, compared: read Comparison }
@@ -85,7 +85,7 @@ fn Explainer.row_reason(self, taxed: Taxed, row: Row, move: Move) -> Text {
   match move.step {
     :discount(index) => @share_reason(index, row.line)
     :part_returned => part_reason(charge, row)
-    :tax => tax_reason(charge, row, move.change)
+    :tax => tax_reason(taxed.rounding, charge, row, move.change)
     :tax_by_rate => rate_reason(taxed, charge, row, move.change)
     :adding_up => panic("adding up only moves the totals")
   }
@@ -129,10 +129,16 @@ fn part_reason(charge: Charge, row: Row) -> Text {
     + less_earlier(row, fraction(charge.amount, row.earlier, charge.quantity))
 }
 
-fn tax_reason(charge: Charge, row: Row, change: Figures) -> Text {
+fn tax_reason(tax_rounding: Rounding, charge: Charge, row: Row, change: Figures) -> Text {
   amount = fraction(charge.amount, row.earlier + row.quantity, charge.quantity)
-  working =
-    tax_working(charge.group(), amount) + less_earlier(row, charge.for_units(row.earlier).tax)
+  var working = tax_working(charge.group(), amount)
+  if row.earlier > 0 {
+    by_line = charge.for_units(row.earlier).tax
+    working += match tax_rounding {
+      :line => less(by_line)
+      :rate => ", less {written(by_line)} that would have been credited by line"
+    }
+  }
 
   if change.net + change.tax == change.total { return working }
   "{working}, and the older routine rounds net, tax and total separately"

@@ -52,6 +52,7 @@ RATES = {
 }
 HALF = Fraction(1, 2)
 SEPARATELY = ", and the older routine rounds net, tax and total separately"
+BY_LINE = "that would have been credited by line"
 rng = random.Random(1)
 seen = Counter()
 
@@ -429,7 +430,9 @@ def row_reason(case, row, step, change):
     else:
         working = tax_working(charge, nearest(exact_part(charge, units)))
         _, _, credited, _ = figures(charge, row.earlier)
-    if row.earlier:
+    if row.earlier and step == "Tax" and case.is_by_rate:
+        working += f", less {written(credited)} {BY_LINE}"
+    elif row.earlier:
         working += f", less {written(credited)} credited before"
 
     _, net, tax, total = change
@@ -568,7 +571,7 @@ def check_reasons(blocks, is_invoice, is_huge=False):
                 # A credit for part of a line may get only part of the difference in its share.
                 part = Fraction(change[0], cents(found[1]) - cents(found[2]))
                 holds = part == 1 or (0 < part < 1 and not is_invoice and label.startswith("Line"))
-            elif found := re.fullmatch(r".*? ([\d,.]+)(?:, less (\S+) credited before)?", working):
+            elif found := re.fullmatch(rf".*? ([\d,.]+)(?:, less (\S+) (?:credited before|{BY_LINE}))?", working):
                 holds = cents(found[1]) - cents(found[2] or 0) in ([end[2]] if step == "Tax" else [end[1], end[3]])
                 holds = holds and (explains_tax(reason, change, end) if step == "Tax" else working == reason)
             else:
