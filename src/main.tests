@@ -441,6 +441,13 @@ test "a field that's accepted is printed with its spaces" {
     == bookshop_output.replace(value, " {value} ")
 }
 
+test "an exempt line isn't said to include tax" with scenarios {
+  with_files(field_files, () => {
+    expect run_command("--documents-only stamps.json")
+      == CommandResult { stdout: file_in(field_files, "stamps.txt") }
+  })
+}
+
 table ByRate           | command: Str                  | output: Str {
   spare_cent           | "small.json"                  | "small.txt"
   file_outranks_option | "--documents-only --tax-by-rate silent.json line.json" | "silent.txt"
