@@ -29,3 +29,23 @@ test "a credit note's summary has just what it credits, at the rates of those li
   expect text.lines().last_items(3)
     == ["Rate    Net   Tax", "5%     4.00  0.20", "20%   25.00  5.00"]
 }
+
+table RateCell    | rate: tax.Rate | includes_tax: Bool | text: Str {
+  added           | :percent(20)   | false              | "20%"
+  included        | :percent(20)   | true               | "incl. 20%"
+  zero_added      | :percent(0)    | false              | "0%"
+  zero_included   | :percent(0)    | true               | "incl. 0%"
+  exempt          | :exempt        | false              | "exempt"
+  exempt_included | :exempt        | true               | "exempt"
+}
+
+test "on either kind of document, only a line that has a tax rate is said to include it" {
+  cell = each(RateCell.all)
+  invoice = invoice_of([line(6, includes_tax: cell.includes_tax)])
+  bill = Bill(invoice, [cell.rate])
+  notes = notes_of([[(1, 1)]])
+  books = Books(bill, notes, each(Rounding.all))
+  text = invoice_text(invoice, bill, books.invoice)
+    + credit_note_text(invoice, bill, notes[0], books.credit_notes[0])
+  expect text.words().list().join(" ").count("Item 1 6.00 {cell.text} 0.00") == 2
+}
