@@ -53,12 +53,13 @@ fn rows_table(invoice: Invoice, bill: Bill, document: Document) -> Text {
   ]
   for row in document.rows {
     charge = bill.charges[row.line - 1]
+    has_tax_inside = charge.includes_tax and charge.rate is not :exempt
     item: List<Text> = [
       "{row.line}",
       invoice.lines[row.line - 1].description,
       row.quantity.with_commas(),
       written(charge.unit_price),
-      if charge.includes_tax { "incl. {charge.rate.text()}" } else { charge.rate.text() },
+      if has_tax_inside { "incl. {charge.rate.text()}" } else { charge.rate.text() },
     ]
     cells.push(item + figure_cells(row.figures))
   }

@@ -291,7 +291,7 @@ def rows_table(case, rows):
     table = [["Line", "Item", "Qty", "Price", "Rate", "Discount", "Net", "Tax", "Total"]]
     for row in rows:
         charge = case.charges[row.index]
-        rate = ("incl. " if charge.includes_tax else "") + rate_name(charge)
+        rate = ("incl. " if charge.includes_tax and charge.percent is not None else "") + rate_name(charge)
         item = [str(row.index + 1), charge.description, str(row.units), written(charge.unit_price), rate]
         table.append([*item, *map(written, row.figures)])
     return [*table, ["Totals", *map(written, add_up(row.figures for row in rows))]]
