@@ -30,8 +30,13 @@ pub type Trail {
 
 fn Trail.new(start: Figures) -> Trail { Trail { start, moves: [], end: start } }
 
+spec fn Trail.lists(self, step: Step) -> Bool { @moves.any(move => move.step == step) }
+
 fn Trail.move_to(edit self, step: Step, figures: Figures) {
   claim @start == old @start and @end == figures
+  claim every other: Step {
+    if @lists(other) { other == step or (old self).lists(other) }
+  }
 
   if figures == @end { return }
   @moves.push(Move { step, change: figures.minus(@end) })
@@ -56,6 +61,10 @@ pub spec fn ends_at(account: Account, document: Document) -> Bool {
     and every index, trail in account.rows { trail.end == document.rows[index].figures }
 }
 
+pub spec fn Account.lists(self, step: Step) -> Bool {
+  @totals.lists(step) or @rows.any(trail => trail.lists(step))
+}
+
 fn Account.move_to(edit self, step: Step, priced: Priced) {
   require priced.rows.size == @rows.size
 
@@ -63,6 +72,10 @@ fn Account.move_to(edit self, step: Step, priced: Priced) {
   claim @totals.start == old @totals.start and @totals.end == priced.totals
   claim every index, trail in @rows {
     trail.start == (old @rows)[index].start and trail.end == priced.rows[index]
+  }
+
+  claim every other: Step {
+    if @lists(other) { other == step or (old self).lists(other) }
   }
 
   for index, figures in priced.rows { @rows[index].move_to(step, figures) }
@@ -76,6 +89,9 @@ pub fn Account.new(original: Priced, stages: [Stage], taxed: Taxed) -> Account {
   require original.rows.size == taxed.document.rows.size
 
   claim starts_at(result, original) and ends_at(result, taxed.document)
+  claim every index: Int {
+    if result.lists(:discount(index)) { stages.any(stage => stage.step == :discount(index)) }
+  }
 
   var account = Account {
     rows: original.rows.map(row => Trail(row)),

@@ -4,6 +4,7 @@
 import ./account { Account, Stage, ends_at, starts_at }
 import ./bill { Bill }
 import ./books { Books }
+import ./discounts { Spread }
 import ./invoice { Invoice }
 import ./legacy { Legacy, OldInvoice, OldSpread }
 
@@ -12,6 +13,21 @@ pub data Comparison {
   old_spreads: List<OldSpread>,
   invoice: Account,
   credit_notes: List<Account>,
+}
+
+// Says that each stage for a discount is for one that the routines disagree on.
+spec fn only_differences(
+  stages: [List<Stage>],
+  old_spreads: [OldSpread],
+  spreads: [Spread],
+) -> Bool {
+  every each in stages, stage in each {
+    if stage.step is :discount(index) {
+      0 <= index < old_spreads.size <= spreads.size
+        and old_spreads[index]
+          != OldSpread { amount: spreads[index].amount, shares: spreads[index].shares }
+    }
+  }
 }
 
 pub fn compare(invoice: Invoice, bill: Bill, books: Books) -> Comparison {
@@ -31,6 +47,17 @@ pub fn compare(invoice: Invoice, bill: Bill, books: Books) -> Comparison {
       and every at, note in books.credit_notes { ends_at(result.credit_notes[at], note.document) }
   }
 
+  // No account lists a discount whose amount and shares are the same in both routines.
+  claim if succeeds {
+    result.old_spreads.size == bill.spreads.size and every index, spread in bill.spreads {
+      if result.old_spreads[index].amount == spread.amount
+          and result.old_spreads[index].shares == spread.shares {
+        not result.invoice.lists(:discount(index))
+          and every each in result.credit_notes { not each.lists(:discount(index)) }
+      }
+    }
+  }
+
   notes = books.credit_notes
 
   // Both lists have the invoice first, and then its credit notes.
@@ -40,6 +67,8 @@ pub fn compare(invoice: Invoice, bill: Bill, books: Books) -> Comparison {
   old_invoice = OldInvoice.new(invoice)
   var old_spreads = List<OldSpread>()
   for index, spread in bill.spreads {
+    invariant only_differences(stages, old_spreads, bill.spreads)
+
     old_spreads.push(old_invoice.spread(index))
 
     // Where the routines agree on a discount, another run would only repeat the last one.
@@ -47,6 +76,8 @@ pub fn compare(invoice: Invoice, bill: Bill, books: Books) -> Comparison {
 
     given = bill.spreads[..index + 1].map(each => each.amount)
     for at, priced in old_invoice.price_after(given, spread.left) {
+      invariant only_differences(stages, old_spreads, bill.spreads)
+
       stages[at].push(Stage { step: :discount(index), priced })
     }
   }
@@ -56,6 +87,8 @@ pub fn compare(invoice: Invoice, bill: Bill, books: Books) -> Comparison {
   })
 
   for at, priced in Legacy.price_credits(invoice, amounts) {
+    invariant only_differences(stages, old_spreads, bill.spreads)
+
     stages[at + 1].push(Stage { step: :part_returned, priced })
   }
 
