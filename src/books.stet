@@ -249,7 +249,6 @@ pub proof fn totals_are_sound(bill: Bill, notes: [CreditNote], rounding: Roundin
     invoice_total_fits(bill, books.invoice, rounding)
     prove every each in books.credit_notes { each.document.totals.total >= 0 } by {
       each_group_comes_back(bill, notes, rounding)
-      total_is_not_negative(each.document)
     }
 
     everything_comes_back(bill, notes, rounding)

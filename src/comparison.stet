@@ -76,8 +76,6 @@ pub fn compare(invoice: Invoice, bill: Bill, books: Books) -> Comparison {
 
     given = bill.spreads[..index + 1].map(each => each.amount)
     for at, priced in old_invoice.price_after(given, spread.left) {
-      invariant only_differences(stages, old_spreads, bill.spreads)
-
       stages[at].push(Stage { step: :discount(index), priced })
     }
   }

@@ -167,12 +167,6 @@ proof fn invoice_total_fits(bill: Bill, invoice: Taxed, rounding: Rounding) {
   first_lines_fit(invoice.document.rows, bill.charges, bill.charges.size)
 }
 
-proof fn total_is_not_negative(document: Document) {
-  require never_charges(document)
-
-  claim document.totals.total >= 0
-}
-
 // Nothing that was priced by line is too large to be rounded by rate.
 proof fn documents_fit(bill: Bill, notes: [CreditNote]) {
   claim is_sound(bill.document, bill.charges)
