@@ -12,7 +12,7 @@ Building needs Stet, Python 3.11 or later and a C compiler. Keep the folder out/
     out/penny --documents-only examples/bookshop.json
     out/penny --tax-by-rate examples/bookshop.json
 
-Name as many files as you like. `--documents-only` leaves out the account of the differences. `--tax-by-rate` [rounds tax by rate](#rounding-tax-by-rate) where a file doesn't choose. The exit code is 1 if any file was refused, with the reason on standard error, 2 for a wrong command line, and 3 if output was lost.
+Name as many files as you like. `--documents-only` leaves out the account of the differences. `--tax-by-rate` [rounds tax by rate](#rounding-tax-by-rate) where a file doesn't choose. The exit code is 1 if any file was refused, with the reason on standard error, 2 for a wrong command line or a missing penny.foreign, and 3 if output was lost. It's 101 if the older routine is killed, and then the remaining files aren't done.
 
 A file is refused if an invoice with its number has already been printed in the same run. Separate runs can't be checked against each other, so two of them can still credit the same units twice. Keep all of an invoice's credit notes in one file.
 
@@ -37,7 +37,7 @@ A file holds one invoice in JSON, like [examples/bookshop.json](examples/booksho
 | A discount | `name`, and `off`, which is `{"percent": 12.5}` or `{"amount": 10.00}` | `excludes`, a list of line numbers |
 | A credit note | `number`, `date`, and `items`, each with a `line` and a `quantity` | |
 
-Prices are in whole cents, and quantities in whole units. An invoice's prices may come to 1,000,000,000,000.00 at most, since the old floats lose whole cents not far above that. List all of an invoice's credit notes, in the order that they were issued. A file is refused if a note is dated before its invoice, or before the note ahead of it. A note may have the invoice's date, and notes of one day are priced as they're listed.
+Prices are in whole cents, and quantities in whole units. An invoice's prices may come to 1,000,000,000,000.00 at most, since the old floats lose whole cents not far above that. List all of an invoice's credit notes, in the order that they were issued. A file is refused if a note is dated before its invoice, or before the note ahead of it. A note may have the invoice's date, and notes of one day are priced as they're listed. Future dates are accepted, on invoices and credit notes alike.
 
 These currencies don't have two decimal places, and are refused in any case of letters, with or without white space around them: BHD, BIF, CLF, CLP, DJF, GNF, IQD, ISK, JOD, JPY, KMF, KRW, KWD, LYD, OMR, PYG, RWF, TND, UGX, UYI, UYW, VND, VUV, XAF, XOF and XPF. Any other currency is only a label.
 
@@ -123,6 +123,7 @@ Here, "charged" means what's on the corrected invoice, and the credit notes are 
 - The lines add up to the totals, and net plus tax is the total.
 - The summary by rate has just the rates on the document. Each has the sum of its own lines, and together they add up to the totals.
 - Each account starts at the figures that Python gave for that document, and ends at its corrected ones. The steps' pennies are exactly the difference.
+- An account never lists a discount whose corrected amount and shares are the old ones that it's compared with. That those are what the older routine really gave is only tested.
 
 **A whole run**
 - No invoice number is printed twice, so the credit notes that are printed for it all come from one file. Numbers that only look the same, such as "A1" and "A1 ", count as different.
@@ -130,7 +131,7 @@ Here, "charged" means what's on the corrected invoice, and the credit notes are 
 
 ## What's only tested
 - That a file is only refused as a repeat if its number was really printed, and which earlier file is named.
-- Which step gets each penny, and the reason that's given.
+- Which step gets each penny, and the reason that's given, including that the old amounts and shares that it quotes were really given.
 - Which line gets a spare cent, of a discount or of a group's tax.
 - That `--tax-by-rate` chooses the rounding for a file that doesn't.
 - That every credit note is printed, under its own number and date, and that each account and cash table is under its own document.
@@ -141,7 +142,7 @@ Here, "charged" means what's on the corrected invoice, and the credit notes are 
 - All of the Python, including that it returns the right rates and old figures, and giving each line its own rate as an exact percentage.
 - The printed text, including that each figure is in the right cell.
 
-[test/model.py](test/model.py) compares all that the built program prints with a model, on 2,500 random invoices in every country and on both sides of each change of rate, on 1,200 that are rounded by rate, and on 600 with cash rounding. The model gets its old figures from legacy/billing.py too. The same script checks each reason against the pennies that are printed beside it.
+[test/model.py](test/model.py) compares all that the built program prints with a model, on 2,500 random invoices in every country and on both sides of each change of rate, on 1,200 that are rounded by rate, on 600 with cash rounding, and on 200 whose discounts leave nothing. The model gets its old figures from legacy/billing.py too. The same script checks each reason against the pennies that are printed beside it, what the older routine really gave for each discount, and what earlier notes credited.
 
 ## What's checked at run time
 - A rate from Python is from 0% to 100%, with at most four decimal places.
@@ -149,4 +150,4 @@ Here, "charged" means what's on the corrected invoice, and the credit notes are 
 - No sum in a summary or an account overflows.
 
 ## Speed
-An invoice with 20,000 lines, 10 discounts and 6,000 credit notes takes about 12 seconds, by line or by rate, and one of 1,000 lines that each have their own discount takes about 7. The older routine runs again for each discount that it spreads differently. So hundreds of discounts stacked on the same lines are slow: 300 on each of 300 lines take 14 seconds, and twice as many take four times as long.
+An invoice with 20,000 lines, 10 discounts and 6,000 credit notes takes about 12 seconds, by line or by rate, and one of 1,000 lines that each have their own discount takes about 7. The older routine runs again for each discount that it spreads differently. So hundreds of discounts stacked on the same lines are slow: 300 on each of 300 lines take 8 seconds, and twice as many take nearly four times as long.

@@ -1,4 +1,5 @@
 # Reviews
+The owner has settled every question in the two reviews of 2027-01-06, and their bug is fixed. README.md and NOTES.md say what holds today.
 
 ## 2027-01-06, at b275793
 **No bug was found.**
