@@ -1,11 +1,11 @@
 import ./books { Books }
 import ./comparison
 import ./invoice { Quantity }
-import ./samples { invoice_of, line, notes_of, offer }
+import ./samples { invoice_of, line, notes_of, offer, squeezed }
 import ./legacy
 import ./tax { Rounding }
 
-// The account of the invoice's last document, with each run of spaces shortened to one.
+// The account of the invoice's last document, squeezed.
 fn explained(invoice: Invoice, tax_rounding: Rounding = :line) -> Text {
   bill = Bill(invoice, legacy.tax_rates(invoice))
   books = Books(bill, invoice.credit_notes, tax_rounding)
@@ -15,7 +15,7 @@ fn explained(invoice: Invoice, tax_rounding: Rounding = :line) -> Text {
     books.credit_notes.last() else books.invoice,
     compared.credit_notes.last() else compared.invoice,
   )
-  text.lines().map(each => each.words().list().join(" ")).join("\n")
+  squeezed(text)
 }
 
 test "a spare cent" {
@@ -37,7 +37,7 @@ test "an excluded line isn't said to have had a share" {
   )
 }
 
-test "totals aren't said to follow from lines that didn't move" {
+test "a discount is listed in the totals only if it moves them, though it moves a line" {
   // The old shares of 10.00 leave 20.01, and the second discount then takes all of that.
   offers = [offer(:amount(10)), offer(:percent(100))]
   expect explained(invoice_of([line(10), line(10), line(10)], offers)).lines()[1..8] == [
@@ -58,7 +58,7 @@ test "totals aren't said to follow from lines whose tax didn't move" {
   )
 }
 
-test "a percentage that went up isn't the reason for totals that went down" {
+test "percentages that cancel out in the totals each quote their own old amount" {
   prices: List<Amount> = [0.25, 1.75, 2.75]
   lines = prices.map(price => line(price, category: "exempt"))
   expect explained(invoice_of(lines, [offer(:percent(10)), offer(:percent(50))])).contains(
@@ -68,7 +68,7 @@ test "a percentage that went up isn't the reason for totals that went down" {
   )
 }
 
-test "a share that went up isn't the whole reason for a line that went down" {
+test "discounts that cancel out on a line each quote their own old share" {
   lines = [line(1.25, category: "exempt"), line(3, category: "exempt")]
   offers = [offer(:percent(10)), offer(:amount(1)), offer(:percent(50))]
   expect explained(invoice_of(lines, offers)).contains(

@@ -2,7 +2,7 @@
 import time
 import server/scenarios { CommandResult, run_command, start_command, write_file }
 import ./invoice { CreditNote, Item, Line }
-import ./samples { invoice_of, line, offer, runaway }
+import ./samples { invoice_of, line, offer, runaway, squeezed }
 
 const bookshop: Str = embed "../examples/bookshop.json"
 const bookshop_output: Str = embed "../examples/bookshop.txt"
@@ -30,17 +30,14 @@ test "credit notes return the tax that was charged, though the rate has changed 
     }
     """
   printed = corrected(source.bytes, documents_only: false).text
-  expect printed.lines()
-      .filter(each => each.contains("%"))
-      .map(each => each.words().list().join(" "))
-    == [
-      "1 Lamp 3 100.00 16% 0.00 300.00 48.00 348.00",
-      "16% 300.00 48.00",
-      "1 Lamp 1 100.00 16% 0.00 100.00 16.00 116.00",
-      "16% 100.00 16.00",
-      "1 Lamp 2 100.00 16% 0.00 200.00 32.00 232.00",
-      "16% 200.00 32.00",
-    ]
+  expect squeezed(printed).lines().filter(each => each.contains("%")) == [
+    "1 Lamp 3 100.00 16% 0.00 300.00 48.00 348.00",
+    "16% 300.00 48.00",
+    "1 Lamp 1 100.00 16% 0.00 100.00 16.00 116.00",
+    "16% 100.00 16.00",
+    "1 Lamp 2 100.00 16% 0.00 200.00 32.00 232.00",
+    "16% 200.00 32.00",
+  ]
   expect printed.contains("Ann, 2021-01-01, in EUR")
   expect printed.count("Every figure is the same as the old one.") == 3
 }
@@ -300,10 +297,9 @@ test "a credit note that's older than the one ahead of it is refused" with scena
 
 test "credit notes may have the invoice's date, and are then priced as they're listed" {
   source = json.encode(mugs([credit("C2", 2), credit("C1", 2)]))
-  expect corrected(source, documents_only: true).text
+  expect squeezed(corrected(source, documents_only: true).text)
       .lines()
       .filter(each => each.starts_with("===") or each.contains("Totals"))
-      .map(each => each.words().list().join(" "))
     == [
       "=== Invoice A1 ===",
       "Totals 2.00 10.00 1.90 11.90",

@@ -1,5 +1,5 @@
 import ./books { Books }
-import ./samples { invoice_of, line, notes_of }
+import ./samples { invoice_of, line, notes_of, squeezed }
 
 // Lines 1, 3 and 6 share a rate, though line 3's price includes its tax.
 fn mixed_rates() -> (Invoice, Bill) {
@@ -47,5 +47,5 @@ test "on either kind of document, only a line that has a tax rate is said to inc
   books = Books(bill, notes, each(Rounding.all))
   text = invoice_text(invoice, bill, books.invoice)
     + credit_note_text(invoice, bill, notes[0], books.credit_notes[0])
-  expect text.words().list().join(" ").count("Item 1 6.00 {cell.text} 0.00") == 2
+  expect squeezed(text).count("Item 1 6.00 {cell.text} 0.00") == 2
 }

@@ -1,4 +1,4 @@
-// Builds invoices for the other modules' tests.
+// Builds invoices for the other modules' tests, and helps them read what's printed.
 import time
 import ./discounts { Discount, Off }
 import ./invoice { CreditNote, Invoice, Item, Line, Quantity }
@@ -51,4 +51,9 @@ pub fn runaway() -> Invoice {
   })
 
   invoice_of(prices.map(price => line(price)), offers)
+}
+
+// Trims each line and shortens each run of spaces to one, so that columns' widths don't matter.
+pub fn squeezed(text: Str) -> Text {
+  text.lines().map(each => each.words().list().join(" ")).join("\n")
 }
