@@ -56,7 +56,7 @@ Wherever a step rounds an amount, it goes to the nearest cent, and a half goes u
 
 To find the step behind a penny, `penny` has the older routine price the invoice again and again, with one more step done the new way each time. What changes between two runs belongs to that step. So if a penny of discount also moves the tax, both are traced to the discount.
 
-Each discount is compared with the amount and shares that the older routine really gave for it. Its step replaces just those with the corrected ones, and later discounts keep their old ones until their own steps. So a discount that both routines agree on is never listed, and [two that cancel out](test/stacked/shop.txt) are both shown.
+Each discount is compared with the amount and shares that the older routine really gave for it. Its step replaces just those with the corrected ones, and later discounts keep their old ones until their own steps. So a discount that both routines agree on is never listed, and [two that cancel out](test/runs/stacked/shop.txt) are both shown.
 
 ## Rounding tax by rate
 By line, a rate's tax can differ from that rate of its whole net amount. At 20%, three lines of 0.12 bear 0.06, where 20% of 0.36 would be 0.07. By rate, they bear 0.07.
@@ -67,7 +67,7 @@ An invoice is rounded as its `tax_rounding` says. Without one, it's rounded by l
 - **On the invoice,** a group's tax is worked out on the sum of its prices after discounts, and rounded once. Each line gets its own exact tax, rounded down, and the spare cents go one each to the lines that lost the most, earlier lines first. A price that includes tax is still what the customer pays, so its net amount moves.
 - **On a credit note,** a group's tax is the rounded tax on all that's been credited in that group, this note included, less the group's tax on earlier notes. It's spread over the note's items in the same way. A line that's listed twice is two items.
 
-By rate, tax is charged on the group. So it's each group's tax that comes back exactly, and never more than was charged. The same goes for the net amount or total that tax moves. **One line's tax may come back over or under its row on the invoice.** Of [four lines of 0.50 at 19%](test/by_rate/screws.txt), the last is charged 0.09, and gets 0.10 back if it's the first to be returned.
+By rate, tax is charged on the group. So it's each group's tax that comes back exactly, and never more than was charged. The same goes for the net amount or total that tax moves. **One line's tax may come back over or under its row on the invoice.** Of [four lines of 0.50 at 19%](test/runs/by_rate/screws.txt), the last is charged 0.09, and gets 0.10 back if it's the first to be returned.
 
 Multiplying a summary's net amount by its rate can still miss by a cent or so where prices include tax, since their tax is worked out from the total. So can doing that for a single credit note after the first.
 

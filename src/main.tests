@@ -354,47 +354,71 @@ test "invoices in yen and dinars are refused, and one in kronor is printed" with
   })
 }
 
-// Invoices, and what the owner says that each run prints.
-const by_rate_files = embed "../test/by_rate/"
-const cash_files = embed "../test/cash/"
-const field_files = embed "../test/fields/"
-const stacked_files = embed "../test/stacked/"
+// Each folder has invoices, and what the owner says that each run on them prints.
+const run_files: [(Str, Str)] = embed "../test/runs/"
 
-fn file_in(files: [(Str, [u8])], name: Str) -> Text {
-  (_, bytes) = files.first_where(file => file.0 == name) else panic("there's no {name}")
-  bytes.utf8_lossy()
+fn file_in(folder: Str, name: Str) -> Text {
+  run_files.first_where(file => file.0 == "{folder}/{name}")?.1 else panic("there's no {name}")
 }
 
-fn with_files(files: [(Str, [u8])], scene: fn()) {
+// Runs the scene among the files of one of those folders.
+fn with_folder(folder: Str, scene: fn()) {
   with_tool(() => {
-    for (name, bytes) in files { write_file(name, bytes) }
+    for (path, text) in run_files {
+      if path.strip_prefix("{folder}/") is some(name) { write_file(name, text) }
+    }
+
     scene()
   })
 }
 
-test "stacked discounts are compared with what the older routine really gave" with scenarios {
-  name = each("stack", "free", "shop")
-  with_files(stacked_files, () => {
-    expect run_command("{name}.json")
-      == CommandResult { stdout: file_in(stacked_files, "{name}.txt") }
-  })
-}
-
-test "white space doesn't get a currency past the list, and isn't in the refusal" with scenarios {
-  with_files(field_files, () => {
-    expect run_command("--documents-only yen.json dinar.json label.json") == CommandResult {
-      exit_code: 1,
-      stdout: file_in(field_files, "label.txt"),
-      stderr: "penny: yen.json: the currency JPY doesn't have two decimal places\n"
-        + "penny: dinar.json: the currency kwd doesn't have two decimal places\n",
+// Expects a command to print just what's in the file `output`, and to refuse just these files.
+fn expect_run(folder: Str, command: Str, output: Str, refusals: [Str] = []) {
+  with_folder(folder, () => {
+    expect run_command(command) == CommandResult {
+      exit_code: if refusals.is_empty() { 0 } else { 1 },
+      stdout: file_in(folder, output),
+      stderr: refusals.map(refusal => "penny: {refusal}\n").join(""),
     }
   })
 }
 
+table Run                | folder: Str | output: Str   | command: Str {
+  first_discount_differs | "stacked"   | "stack.txt"   | "stack.json"
+  everything_free        | "stacked"   | "free.txt"    | "free.json"
+  discounts_cancel_out   | "stacked"   | "shop.txt"    | "shop.json"
+  exempt_includes_no_tax | "fields"    | "stamps.txt"  | "--documents-only stamps.json"
+  spare_cent             | "by_rate"   | "small.txt"   | "small.json"
+  file_outranks_option   | "by_rate"   | "silent.txt"  | "--documents-only --tax-by-rate silent.json line.json"
+  several_groups         | "by_rate"   | "mixed.txt"   | "--documents-only mixed.json"
+  credit_notes           | "by_rate"   | "screws.txt"  | "screws.json"
+  tax_included           | "by_rate"   | "cafe.txt"    | "--tax-by-rate cafe.json"
+  line_listed_twice      | "by_rate"   | "twice.txt"   | "--documents-only twice.json"
+  credited_by_line       | "by_rate"   | "rate.txt"    | "rate.json"
+  rounded_down           | "cash"      | "lamp.txt"    | "lamp.json"
+  each_last_digit        | "cash"      | "nearest.txt" | "--documents-only a.json b.json c.json d.json e.json"
+  large_and_tiny         | "cash"      | "widths.txt"  | "--documents-only large.json tiny.json"
+  all_returned           | "cash"      | "back.txt"    | "back.json"
+  part_returned          | "cash"      | "part.txt"    | "part.json"
+  by_rate_and_line       | "cash"      | "rate.txt"    | "--tax-by-rate rate.json line.json"
+}
+
+test "each of the owner's runs is printed in full" with scenarios {
+  run = each(Run.all)
+  expect_run(run.folder, run.command, run.output)
+}
+
+test "white space doesn't get a currency past the list, and isn't in the refusal" with scenarios {
+  expect_run("fields", "--documents-only yen.json dinar.json label.json", "label.txt", [
+    "yen.json: the currency JPY doesn't have two decimal places",
+    "dinar.json: the currency kwd doesn't have two decimal places",
+  ])
+}
+
 test "a file with a blank field is refused, and uses no number" with scenarios {
   option = each("", "--documents-only")
-  output = file_in(field_files, "right.txt")
-  with_files(field_files, () => {
+  output = file_in("fields", "right.txt")
+  with_folder("fields", () => {
     expect run_command("{option} number.json customer.json currency.json note.json right.json")
       == CommandResult {
         exit_code: 1,
@@ -437,30 +461,6 @@ test "a field that's accepted is printed with its spaces" {
     == bookshop_output.replace(value, " {value} ")
 }
 
-test "an exempt line isn't said to include tax" with scenarios {
-  with_files(field_files, () => {
-    expect run_command("--documents-only stamps.json")
-      == CommandResult { stdout: file_in(field_files, "stamps.txt") }
-  })
-}
-
-table ByRate           | command: Str                  | output: Str {
-  spare_cent           | "small.json"                  | "small.txt"
-  file_outranks_option | "--documents-only --tax-by-rate silent.json line.json" | "silent.txt"
-  several_groups       | "--documents-only mixed.json" | "mixed.txt"
-  credit_notes         | "screws.json"                 | "screws.txt"
-  tax_included         | "--tax-by-rate cafe.json"     | "cafe.txt"
-  line_listed_twice    | "--documents-only twice.json" | "twice.txt"
-  credited_by_line     | "rate.json"                   | "rate.txt"
-}
-
-test "an invoice that's rounded by rate is printed in full" with scenarios {
-  run = each(ByRate.all)
-  with_files(by_rate_files, () => {
-    expect run_command(run.command) == CommandResult { stdout: file_in(by_rate_files, run.output) }
-  })
-}
-
 test "any other tax_rounding refuses the file" with scenarios {
   value = each(
     `"total"`,
@@ -475,10 +475,10 @@ test "any other tax_rounding refuses the file" with scenarios {
     `{"rate": []}`,
     `{"rate": {}}`,
   )
-  with_files(by_rate_files, () => {
-    write_file("wrong.json", file_in(by_rate_files, "wrong.json").replace(`"total"`, value))
+  with_folder("by_rate", () => {
+    write_file("wrong.json", file_in("by_rate", "wrong.json").replace(`"total"`, value))
     run = run_command("wrong.json right.json")
-    expect run.exit_code == 1 and run.stdout == file_in(by_rate_files, "right.txt")
+    expect run.exit_code == 1 and run.stdout == file_in("by_rate", "right.txt")
     expect run.stderr.starts_with(`penny: wrong.json: "tax_rounding`)
   })
 }
@@ -491,37 +491,16 @@ test "an invoice that chooses by line is printed as one that doesn't choose" wit
   })
 }
 
-table InCash       | command: Str                            | output: Str {
-  rounded_down     | "lamp.json"                             | "lamp.txt"
-  each_last_digit  | "--documents-only a.json b.json c.json d.json e.json" | "nearest.txt"
-  large_and_tiny   | "--documents-only large.json tiny.json" | "widths.txt"
-  all_returned     | "back.json"                             | "back.txt"
-  part_returned    | "part.json"                             | "part.txt"
-  by_rate_and_line | "--tax-by-rate rate.json line.json"     | "rate.txt"
-}
-
-test "an invoice with cash rounding is printed in full" with scenarios {
-  run = each(InCash.all)
-  with_files(cash_files, () => {
-    expect run_command(run.command) == CommandResult { stdout: file_in(cash_files, run.output) }
-  })
-}
-
 test "there's no cash table unless cash_rounding is true" with scenarios {
-  with_files(cash_files, () => {
-    expect run_command("--documents-only step.json null.json off.json silent.json")
-      == CommandResult {
-        exit_code: 1,
-        stdout: file_in(cash_files, "off.txt"),
-        stderr: "penny: step.json: \"cash_rounding\": must be true or false\n"
-          + "penny: null.json: \"cash_rounding\": is null\n",
-      }
-  })
+  expect_run("cash", "--documents-only step.json null.json off.json silent.json", "off.txt", [
+    `step.json: "cash_rounding": must be true or false`,
+    `null.json: "cash_rounding": is null`,
+  ])
 }
 
 test "any other cash_rounding refuses the file" {
   value = each(`"true"`, `"false"`, `""`, "0", "1", "[]", "[true]", `{}`)
-  source = file_in(cash_files, "lamp.json").replace("true", value)
+  source = file_in("cash", "lamp.json").replace("true", value)
   expect corrected(source.bytes, documents_only: true) fails json.Error {
     path: "cash_rounding",
     ..,
