@@ -1,20 +1,145 @@
-// These tests run the real main, and the real Python module, on a simulated machine.
+// These tests run the real main, and the real Python module, on a simulated machine. Shared
+// helpers come first. The tests then go from whole runs to one kind of rule at a time.
 import time
 import server/scenarios { CommandResult, run_command, start_command, write_file }
 import ./invoice { CreditNote, Item, Line }
 import ./samples { invoice_of, line, offer, runaway, squeezed }
 
+// ---- Helpers that run the command ----
+
 const bookshop: Str = embed "../examples/bookshop.json"
 const bookshop_output: Str = embed "../examples/bookshop.txt"
+
+// Each folder has invoices, and what the owner says that each run on them prints.
+const run_files: [(Str, Str)] = embed "../test/runs/"
 
 fn with_tool(scene: fn()) {
   scenarios.run(main, autostart: false, files: [("bookshop.json", bookshop)], scene)
 }
 
+fn file_in(folder: Str, name: Str) -> Text {
+  run_files.first_where(file => file.0 == "{folder}/{name}")?.1 else panic("there's no {name}")
+}
+
+// Runs the scene among the files of one of those folders.
+fn with_folder(folder: Str, scene: fn()) {
+  with_tool(() => {
+    for (path, text) in run_files {
+      if path.strip_prefix("{folder}/") is some(name) { write_file(name, text) }
+    }
+
+    scene()
+  })
+}
+
+// Expects a command to print just what's in the file `output`, and to refuse just these files.
+fn expect_run(folder: Str, command: Str, output: Str, refusals: [Str] = []) {
+  with_folder(folder, () => {
+    expect run_command(command) == CommandResult {
+      exit_code: if refusals.is_empty() { 0 } else { 1 },
+      stdout: file_in(folder, output),
+      stderr: refusals.map(refusal => "penny: {refusal}\n").join(""),
+    }
+  })
+}
+
+// ---- Helpers that build invoices, and write or read their output ----
+
+fn march(day: Int) -> time.Date { time.Date.of(2026, 3, day) else panic("that's a date") }
+
+// A credit note, from that day of March, for some units of the first line.
+fn credit(number: Str, day: Int, quantity: Int = 1) -> CreditNote {
+  CreditNote { number, date: march(day), items: [Item { line: 1, quantity }] }
+}
+
+// An invoice from the 2nd of March, with tax at 19%.
+fn german(number: Str, lines: [Line], credit_notes: [CreditNote] = []) -> Invoice {
+  Invoice {
+    ..invoice_of(lines),
+    number,
+    customer: "Ash",
+    country: "DE",
+    currency: "EUR",
+    credit_notes,
+  }
+}
+
+fn lamp() -> Line { Line { ..line(10), description: "Lamp" } }
+
+// Three mugs come to 10.00 after a voucher, so the second to be returned gets a cent more.
+fn mugs(notes: [CreditNote]) -> Invoice {
+  Invoice { ..german("A1", [line(4, 3)], notes), discounts: [offer(:amount(2))] }
+}
+
+fn write_invoice(name: Str, invoice: Invoice) { write_file(name, json.encode(invoice)) }
+
+// An invoice or a credit note for one lamp, as it's printed.
+fn lamp_text(title: Str, details: Str) -> Text {
+  """
+    === {title} ===
+    Ash, {details}
+
+    Line  Item    Qty  Price  Rate  Discount    Net   Tax  Total
+       1  Lamp      1  10.00   19%      0.00  10.00  1.90  11.90
+          Totals                        0.00  10.00  1.90  11.90
+
+    Rate    Net   Tax
+    19%   10.00  1.90
+
+    """
+}
+
+const no_differences = "\nEvery figure is the same as the old one.\n"
+
+// Reads the output as whoever pays it would, and returns what's credited for each invoice number.
+fn credited_in(output: Str) -> Map<Text, Int> {
+  var credited = Map<Text, Int>(), against: Text? = none
+  for row in output.lines() {
+    if row.strip_prefix("=== Invoice ") is some(title) {
+      _ = credited.get_or_insert(title.trim_suffix(" ==="), 0)
+      against = none
+    }
+
+    if row.cut_text("against invoice ").1 is some(number) { against = number }
+    if against is some(number) and row.words().list() is ["Totals", _, _, _, total] {
+      credited.get_or_insert(number, 0) += total.replace(".", "").to_int() else panic("no total")
+    }
+  }
+
+  credited
+}
+
+// ---- Whole runs ----
+
 test "the example is printed in full" with scenarios {
   with_tool(() => {
     expect run_command("bookshop.json") == CommandResult { stdout: bookshop_output }
   })
+}
+
+table Run                | folder: Str | output: Str   | command: Str {
+  first_discount_differs | "stacked"   | "stack.txt"   | "stack.json"
+  everything_free        | "stacked"   | "free.txt"    | "free.json"
+  discounts_cancel_out   | "stacked"   | "shop.txt"    | "shop.json"
+  exempt_includes_no_tax | "fields"    | "stamps.txt"  | "--documents-only stamps.json"
+  spare_cent             | "by_rate"   | "small.txt"   | "small.json"
+  file_outranks_option   | "by_rate"   | "silent.txt"  | "--documents-only --tax-by-rate silent.json line.json"
+  several_groups         | "by_rate"   | "mixed.txt"   | "--documents-only mixed.json"
+  credit_notes           | "by_rate"   | "screws.txt"  | "screws.json"
+  tax_included           | "by_rate"   | "cafe.txt"    | "--tax-by-rate cafe.json"
+  line_listed_twice      | "by_rate"   | "twice.txt"   | "--documents-only twice.json"
+  credited_by_line       | "by_rate"   | "rate.txt"    | "rate.json"
+  rounded_down           | "cash"      | "lamp.txt"    | "lamp.json"
+  each_last_digit        | "cash"      | "nearest.txt" | "--documents-only a.json b.json c.json d.json e.json"
+  large_and_tiny         | "cash"      | "widths.txt"  | "--documents-only large.json tiny.json"
+  all_returned           | "cash"      | "back.txt"    | "back.json"
+  part_returned          | "cash"      | "part.txt"    | "part.json"
+  by_rate_and_line       | "cash"      | "rate.txt"    | "--tax-by-rate rate.json line.json"
+}
+
+test "each of the owner's runs is printed in full" with scenarios {
+  run = each(Run.all)
+  expect_run(run.folder, run.command, run.output)
 }
 
 // Germany's standard rate went from 16% back to 19% on 2021-01-01.
@@ -41,6 +166,51 @@ test "credit notes return the tax that was charged, though the rate has changed 
   expect printed.contains("Ann, 2021-01-01, in EUR")
   expect printed.count("Every figure is the same as the old one.") == 3
 }
+
+test "an invoice's text can't forge a line or control the terminal" {
+  var source: Text = bookshop
+  for text in ["INV-1042", "Harbour Books", "GBP", "Desk lamp", "Trade", "Voucher", "CN-7"] {
+    source = source.replace(text, `a\n\u001b[2J`)
+  }
+
+  printed = corrected(source.bytes, documents_only: false).text
+  expect not printed.has(27) and printed.lines().size == bookshop_output.lines().size
+}
+
+// ---- The command line and exit codes ----
+
+test "a file has to be named" with scenarios {
+  with_tool(() => { expect run_command("").exit_code == 2 })
+}
+
+test "the documents can be printed without the older routine's figures" with scenarios {
+  with_tool(() => {
+    printed = run_command("--documents-only bookshop.json").stdout
+    expect printed.count("===\n") == 3 and not printed.contains("old")
+    expect printed.lines().all(each => bookshop_output.lines().has(each))
+  })
+}
+
+test "a file that's refused doesn't stop the others" with scenarios {
+  with_tool(() => {
+    write_file("next.json", bookshop.replace("INV-1042", "INV-1043"))
+    expect run_command("bookshop.json absent next.json") == CommandResult {
+      exit_code: 1,
+      stdout: "{bookshop_output}\n{bookshop_output.replace("INV-1042", "INV-1043")}",
+      stderr: "penny: absent: no such file or folder\n",
+    }
+  })
+}
+
+test "output that's lost has its own exit code" with scenarios {
+  with_tool(() => {
+    process = start_command("bookshop.json")
+    process.close_output()
+    expect process.wait_for_exit(1m) == 3
+  })
+}
+
+// ---- Mistakes in a file ----
 
 // Each case changes one thing in the example.
 table Mistake        | from: Str                  | to: Str                    | message: Str {
@@ -73,25 +243,6 @@ test "a mistake in an invoice is refused, with the reason" with scenarios {
   })
 }
 
-test "a file that's refused doesn't stop the others" with scenarios {
-  with_tool(() => {
-    write_file("next.json", bookshop.replace("INV-1042", "INV-1043"))
-    expect run_command("bookshop.json absent next.json") == CommandResult {
-      exit_code: 1,
-      stdout: "{bookshop_output}\n{bookshop_output.replace("INV-1042", "INV-1043")}",
-      stderr: "penny: absent: no such file or folder\n",
-    }
-  })
-}
-
-test "output that's lost has its own exit code" with scenarios {
-  with_tool(() => {
-    process = start_command("bookshop.json")
-    process.close_output()
-    expect process.wait_for_exit(1m) == 3
-  })
-}
-
 test "an invoice needs a line, and a credit note an item" {
   header = bookshop.cut_text(`"lines"`).0
   expect corrected("{header}\"lines\": []}".bytes, documents_only: true) fails json.Error {
@@ -106,68 +257,76 @@ test "an invoice needs a line, and a credit note an item" {
   }
 }
 
-test "a file has to be named" with scenarios {
-  with_tool(() => { expect run_command("").exit_code == 2 })
-}
+// ---- Currencies and blank fields ----
 
-test "an invoice's text can't forge a line or control the terminal" {
-  var source: Text = bookshop
-  for text in ["INV-1042", "Harbour Books", "GBP", "Desk lamp", "Trade", "Voucher", "CN-7"] {
-    source = source.replace(text, `a\n\u001b[2J`)
-  }
-
-  printed = corrected(source.bytes, documents_only: false).text
-  expect not printed.has(27) and printed.lines().size == bookshop_output.lines().size
-}
-
-test "the documents can be printed without the older routine's figures" with scenarios {
+test "invoices in yen and dinars are refused, and one in kronor is printed" with scenarios {
   with_tool(() => {
-    printed = run_command("--documents-only bookshop.json").stdout
-    expect printed.count("===\n") == 3 and not printed.contains("old")
-    expect printed.lines().all(each => bookshop_output.lines().has(each))
+    write_invoice("yen.json", Invoice { ..german("A1", [line(1001)]), currency: "Jpy" })
+    write_invoice("dinar.json", Invoice { ..german("A2", [lamp()]), currency: "KWD" })
+    write_invoice("krona.json", Invoice { ..german("A3", [lamp()]), currency: "SEK" })
+    expect run_command("yen.json dinar.json krona.json") == CommandResult {
+      exit_code: 1,
+      stdout: lamp_text("Invoice A3", "2026-03-02, in SEK") + no_differences,
+      stderr: "penny: yen.json: the currency Jpy doesn't have two decimal places\n"
+        + "penny: dinar.json: the currency KWD doesn't have two decimal places\n",
+    }
   })
 }
 
-fn march(day: Int) -> time.Date { time.Date.of(2026, 3, day) else panic("that's a date") }
-
-// A credit note, from that day of March, for some units of the first line.
-fn credit(number: Str, day: Int, quantity: Int = 1) -> CreditNote {
-  CreditNote { number, date: march(day), items: [Item { line: 1, quantity }] }
+test "white space doesn't get a currency past the list, and isn't in the refusal" with scenarios {
+  expect_run("fields", "--documents-only yen.json dinar.json label.json", "label.txt", [
+    "yen.json: the currency JPY doesn't have two decimal places",
+    "dinar.json: the currency kwd doesn't have two decimal places",
+  ])
 }
 
-// An invoice from the 2nd of March, with tax at 19%.
-fn german(number: Str, lines: [Line], credit_notes: [CreditNote] = []) -> Invoice {
-  Invoice {
-    ..invoice_of(lines),
-    number,
-    customer: "Ash",
-    country: "DE",
-    currency: "EUR",
-    credit_notes,
-  }
+test "a file with a blank field is refused, and uses no number" with scenarios {
+  option = each("", "--documents-only")
+  output = file_in("fields", "right.txt")
+  with_folder("fields", () => {
+    expect run_command("{option} number.json customer.json currency.json note.json right.json")
+      == CommandResult {
+        exit_code: 1,
+        stdout: if option.is_empty() { output } else { output.replace(no_differences, "") },
+        stderr: "penny: number.json: the invoice number is blank\n"
+          + "penny: customer.json: the customer is blank\n"
+          + "penny: currency.json: the currency is blank\n"
+          + "penny: note.json: a credit note's number is blank\n",
+      }
+  })
 }
 
-fn write_invoice(name: Str, invoice: Invoice) { write_file(name, json.encode(invoice)) }
-
-fn lamp() -> Line { Line { ..line(10), description: "Lamp" } }
-
-// An invoice or a credit note for one lamp, as it's printed.
-fn lamp_text(title: Str, details: Str) -> Text {
-  """
-    === {title} ===
-    Ash, {details}
-
-    Line  Item    Qty  Price  Rate  Discount    Net   Tax  Total
-       1  Lamp      1  10.00   19%      0.00  10.00  1.90  11.90
-          Totals                        0.00  10.00  1.90  11.90
-
-    Rate    Net   Tax
-    19%   10.00  1.90
-
-    """
+// The example's fields that mustn't be blank.
+table Identifier | value: Str      | message: Str {
+  number         | "INV-1042"      | "the invoice number is blank"
+  customer       | "Harbour Books" | "the customer is blank"
+  currency       | "GBP"           | "the currency is blank"
+  first_note     | "CN-7"          | "a credit note's number is blank"
+  last_note      | "CN-8"          | "a credit note's number is blank"
 }
 
-const no_differences = "\nEvery figure is the same as the old one.\n"
+test "a field is blank whichever white space it has" with scenarios {
+  field = each(Identifier.all)
+  blank = each("", " ", `\t`, `\r`, `\n`, ` \r\n\t `)
+  with_tool(() => {
+    write_file("bad.json", bookshop.replace(field.value, blank))
+    expect run_command("bad.json")
+      == CommandResult { exit_code: 1, stderr: "penny: bad.json: {field.message}\n" }
+  })
+}
+
+test "no other character is white space" {
+  source = bookshop.replace(each(Identifier.all).value, each(`\f`, `\u000b`, `\u00a0`, `\u200b`))
+  expect corrected(source.bytes, documents_only: true).text.count("===\n") == 3
+}
+
+test "a field that's accepted is printed with its spaces" {
+  value = each(Identifier.all).value
+  expect corrected(bookshop.replace(value, " {value} ").bytes, documents_only: false).text
+    == bookshop_output.replace(value, " {value} ")
+}
+
+// ---- Invoice numbers that are repeated ----
 
 test "a second file for an invoice can't credit the same lamp again" with scenarios {
   with_tool(() => {
@@ -226,24 +385,6 @@ type LampFiles = List<LampFile> where 1 <= it.size <= 6
 
 const lamp_numbers: List<Text> = ["A1", "a1", "A1 ", "A2"]
 
-// Reads the output as whoever pays it would, and returns what's credited for each invoice number.
-fn credited_in(output: Str) -> Map<Text, Int> {
-  var credited = Map<Text, Int>(), against: Text? = none
-  for row in output.lines() {
-    if row.strip_prefix("=== Invoice ") is some(title) {
-      _ = credited.get_or_insert(title.trim_suffix(" ==="), 0)
-      against = none
-    }
-
-    if row.cut_text("against invoice ").1 is some(number) { against = number }
-    if against is some(number) and row.words().list() is ["Totals", _, _, _, total] {
-      credited.get_or_insert(number, 0) += total.replace(".", "").to_int() else panic("no total")
-    }
-  }
-
-  credited
-}
-
 test "no run returns more than an invoice charged" (files: LampFiles, documents_only: Bool)
     with scenarios {
   with_tool(() => {
@@ -270,6 +411,8 @@ test "no run returns more than an invoice charged" (files: LampFiles, documents_
   })
 }
 
+// ---- Credit notes' dates ----
+
 test "a credit note from the day before its invoice is refused" with scenarios {
   with_tool(() => {
     write_invoice("early.json", german("A1", [lamp()], [credit("C1", 1)]))
@@ -278,11 +421,6 @@ test "a credit note from the day before its invoice is refused" with scenarios {
       stderr: "penny: early.json: credit note C1 is dated before its invoice\n",
     }
   })
-}
-
-// Three mugs come to 10.00 after a voucher, so the second to be returned gets a cent more.
-fn mugs(notes: [CreditNote]) -> Invoice {
-  Invoice { ..german("A1", [line(4, 3)], notes), discounts: [offer(:amount(2))] }
 }
 
 test "a credit note that's older than the one ahead of it is refused" with scenarios {
@@ -340,126 +478,7 @@ test "whatever the dates, the first note that's out of order is named" with scen
   })
 }
 
-test "invoices in yen and dinars are refused, and one in kronor is printed" with scenarios {
-  with_tool(() => {
-    write_invoice("yen.json", Invoice { ..german("A1", [line(1001)]), currency: "Jpy" })
-    write_invoice("dinar.json", Invoice { ..german("A2", [lamp()]), currency: "KWD" })
-    write_invoice("krona.json", Invoice { ..german("A3", [lamp()]), currency: "SEK" })
-    expect run_command("yen.json dinar.json krona.json") == CommandResult {
-      exit_code: 1,
-      stdout: lamp_text("Invoice A3", "2026-03-02, in SEK") + no_differences,
-      stderr: "penny: yen.json: the currency Jpy doesn't have two decimal places\n"
-        + "penny: dinar.json: the currency KWD doesn't have two decimal places\n",
-    }
-  })
-}
-
-// Each folder has invoices, and what the owner says that each run on them prints.
-const run_files: [(Str, Str)] = embed "../test/runs/"
-
-fn file_in(folder: Str, name: Str) -> Text {
-  run_files.first_where(file => file.0 == "{folder}/{name}")?.1 else panic("there's no {name}")
-}
-
-// Runs the scene among the files of one of those folders.
-fn with_folder(folder: Str, scene: fn()) {
-  with_tool(() => {
-    for (path, text) in run_files {
-      if path.strip_prefix("{folder}/") is some(name) { write_file(name, text) }
-    }
-
-    scene()
-  })
-}
-
-// Expects a command to print just what's in the file `output`, and to refuse just these files.
-fn expect_run(folder: Str, command: Str, output: Str, refusals: [Str] = []) {
-  with_folder(folder, () => {
-    expect run_command(command) == CommandResult {
-      exit_code: if refusals.is_empty() { 0 } else { 1 },
-      stdout: file_in(folder, output),
-      stderr: refusals.map(refusal => "penny: {refusal}\n").join(""),
-    }
-  })
-}
-
-table Run                | folder: Str | output: Str   | command: Str {
-  first_discount_differs | "stacked"   | "stack.txt"   | "stack.json"
-  everything_free        | "stacked"   | "free.txt"    | "free.json"
-  discounts_cancel_out   | "stacked"   | "shop.txt"    | "shop.json"
-  exempt_includes_no_tax | "fields"    | "stamps.txt"  | "--documents-only stamps.json"
-  spare_cent             | "by_rate"   | "small.txt"   | "small.json"
-  file_outranks_option   | "by_rate"   | "silent.txt"  | "--documents-only --tax-by-rate silent.json line.json"
-  several_groups         | "by_rate"   | "mixed.txt"   | "--documents-only mixed.json"
-  credit_notes           | "by_rate"   | "screws.txt"  | "screws.json"
-  tax_included           | "by_rate"   | "cafe.txt"    | "--tax-by-rate cafe.json"
-  line_listed_twice      | "by_rate"   | "twice.txt"   | "--documents-only twice.json"
-  credited_by_line       | "by_rate"   | "rate.txt"    | "rate.json"
-  rounded_down           | "cash"      | "lamp.txt"    | "lamp.json"
-  each_last_digit        | "cash"      | "nearest.txt" | "--documents-only a.json b.json c.json d.json e.json"
-  large_and_tiny         | "cash"      | "widths.txt"  | "--documents-only large.json tiny.json"
-  all_returned           | "cash"      | "back.txt"    | "back.json"
-  part_returned          | "cash"      | "part.txt"    | "part.json"
-  by_rate_and_line       | "cash"      | "rate.txt"    | "--tax-by-rate rate.json line.json"
-}
-
-test "each of the owner's runs is printed in full" with scenarios {
-  run = each(Run.all)
-  expect_run(run.folder, run.command, run.output)
-}
-
-test "white space doesn't get a currency past the list, and isn't in the refusal" with scenarios {
-  expect_run("fields", "--documents-only yen.json dinar.json label.json", "label.txt", [
-    "yen.json: the currency JPY doesn't have two decimal places",
-    "dinar.json: the currency kwd doesn't have two decimal places",
-  ])
-}
-
-test "a file with a blank field is refused, and uses no number" with scenarios {
-  option = each("", "--documents-only")
-  output = file_in("fields", "right.txt")
-  with_folder("fields", () => {
-    expect run_command("{option} number.json customer.json currency.json note.json right.json")
-      == CommandResult {
-        exit_code: 1,
-        stdout: if option.is_empty() { output } else { output.replace(no_differences, "") },
-        stderr: "penny: number.json: the invoice number is blank\n"
-          + "penny: customer.json: the customer is blank\n"
-          + "penny: currency.json: the currency is blank\n"
-          + "penny: note.json: a credit note's number is blank\n",
-      }
-  })
-}
-
-// The example's fields that mustn't be blank.
-table Identifier | value: Str      | message: Str {
-  number         | "INV-1042"      | "the invoice number is blank"
-  customer       | "Harbour Books" | "the customer is blank"
-  currency       | "GBP"           | "the currency is blank"
-  first_note     | "CN-7"          | "a credit note's number is blank"
-  last_note      | "CN-8"          | "a credit note's number is blank"
-}
-
-test "a field is blank whichever white space it has" with scenarios {
-  field = each(Identifier.all)
-  blank = each("", " ", `\t`, `\r`, `\n`, ` \r\n\t `)
-  with_tool(() => {
-    write_file("bad.json", bookshop.replace(field.value, blank))
-    expect run_command("bad.json")
-      == CommandResult { exit_code: 1, stderr: "penny: bad.json: {field.message}\n" }
-  })
-}
-
-test "no other character is white space" {
-  source = bookshop.replace(each(Identifier.all).value, each(`\f`, `\u000b`, `\u00a0`, `\u200b`))
-  expect corrected(source.bytes, documents_only: true).text.count("===\n") == 3
-}
-
-test "a field that's accepted is printed with its spaces" {
-  value = each(Identifier.all).value
-  expect corrected(bookshop.replace(value, " {value} ").bytes, documents_only: false).text
-    == bookshop_output.replace(value, " {value} ")
-}
+// ---- Choosing how tax is rounded ----
 
 test "any other tax_rounding refuses the file" with scenarios {
   value = each(
@@ -490,6 +509,8 @@ test "an invoice that chooses by line is printed as one that doesn't choose" wit
       == CommandResult { stdout: bookshop_output }
   })
 }
+
+// ---- Cash rounding ----
 
 test "there's no cash table unless cash_rounding is true" with scenarios {
   expect_run("cash", "--documents-only step.json null.json off.json silent.json", "off.txt", [
