@@ -121,6 +121,9 @@ table Run                | folder: Str | output: Str   | command: Str {
   first_discount_differs | "stacked"   | "stack.txt"   | "stack.json"
   everything_free        | "stacked"   | "free.txt"    | "free.json"
   discounts_cancel_out   | "stacked"   | "shop.txt"    | "shop.json"
+  nothing_left           | "stacked"   | "stray.txt"   | "stray.json none.json"
+  returned_in_thirds     | "credits"   | "thirds.txt"  | "thirds.json"
+  rate_changed_since     | "credits"   | "change.txt"  | "change.json"
   exempt_includes_no_tax | "fields"    | "stamps.txt"  | "--documents-only stamps.json"
   spare_cent             | "by_rate"   | "small.txt"   | "small.json"
   file_outranks_option   | "by_rate"   | "silent.txt"  | "--documents-only --tax-by-rate silent.json line.json"
@@ -129,11 +132,13 @@ table Run                | folder: Str | output: Str   | command: Str {
   tax_included           | "by_rate"   | "cafe.txt"    | "--tax-by-rate cafe.json"
   line_listed_twice      | "by_rate"   | "twice.txt"   | "--documents-only twice.json"
   credited_by_line       | "by_rate"   | "rate.txt"    | "rate.json"
+  credit_of_nothing      | "by_rate"   | "all.txt"     | "all.json"
   rounded_down           | "cash"      | "lamp.txt"    | "lamp.json"
   each_last_digit        | "cash"      | "nearest.txt" | "--documents-only a.json b.json c.json d.json e.json"
   large_and_tiny         | "cash"      | "widths.txt"  | "--documents-only large.json tiny.json"
   all_returned           | "cash"      | "back.txt"    | "back.json"
   part_returned          | "cash"      | "part.txt"    | "part.json"
+  several_refunds        | "cash"      | "mugs.txt"    | "--documents-only mugs.json"
   by_rate_and_line       | "cash"      | "rate.txt"    | "--tax-by-rate rate.json line.json"
 }
 
@@ -241,6 +246,21 @@ test "a mistake in an invoice is refused, with the reason" with scenarios {
     expect run_command("bad.json")
       == CommandResult { exit_code: 1, stderr: "penny: bad.json: {mistake.message}\n" }
   })
+}
+
+test "prices may come to the limit, but not to a cent more" with scenarios {
+  expect_run("limits", "--documents-only over.json limit.json", "limit.txt", [
+    "over.json: the prices come to more than 1,000,000,000,000.00",
+  ])
+}
+
+test "a discount or a credit note that doesn't fit is refused, and uses no number" with scenarios {
+  expect_run("limits", "line.json large.json item.json again.json fits.json", "fits.txt", [
+    `line.json: the discount "Trade" excludes line 3, which isn't on the invoice`,
+    `large.json: the discount "Voucher" is 9.01, but its lines have only 9.00 left`,
+    "item.json: credit note C1 credits line 3, which isn't on the invoice",
+    "again.json: credit note C1 is listed twice",
+  ])
 }
 
 test "an invoice needs a line, and a credit note an item" {
