@@ -42,6 +42,8 @@ pub data Invoice {
 
 Invoice is Json { null_is_none = false }
 
+pub fn Invoice.from_json(source: [u8]) -> Invoice { json.decode_strict<Invoice>(source) }
+
 // Only these count. std's `trim` and `is_blank` know more.
 const white_space = ascii_set(" \t\r\n")
 

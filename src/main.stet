@@ -3,20 +3,16 @@
 // Reads invoices from JSON files, and prints them and their credit notes corrected, each
 // with an account of how it differs from the older routine's figures.
 import cli
-import glue
 import io
-import json
 import system
 import ./bill { Bill }
 import ./books { Books, totals_are_sound }
 import ./cash
 import ./comparison
-import ./credits
-import ./discounts
 import ./explanation { Explainer }
 import ./invoice { Invoice }
 import ./legacy
-import ./money { max_amount, written }
+import ./refusals { AlreadyGiven }
 import ./report
 import ./tax { Rounding }
 
@@ -31,9 +27,6 @@ type Files = List<cli.File> where it.size > 0
 
 Options is cli.Cli { files as "FILE" }
 
-data Refusal { message: Text }
-data AlreadyGiven { number: Text, file: Text }
-
 // All that's printed for a file, and the number of its invoice.
 data Corrected { number: Text, text: Text }
 
@@ -45,43 +38,37 @@ claim before print(next, _) {
 
 claim never uses Stdout except [print, cli.read, cli.report]
 
-// `rounding` is for an invoice that doesn't choose its own. `given_in` has the file that each
-// invoice number was printed from, earlier in this run.
-fn corrected(
-  source: [u8],
-  documents_only: Bool,
-  rounding: Rounding = :line,
-  given_in: Map<Text, Text> = Map(),
-) -> Corrected {
+// `rounding` is for an invoice that doesn't choose its own.
+fn corrected(invoice: Invoice, documents_only: Bool, rounding: Rounding) -> Corrected {
   claim if succeeds {
-    every report.invoice_text(invoice, _, _) returned _ { invoice.number == result.number }
+    every report.invoice_text(shown, _, _) returned _ { shown.number == result.number }
   }
 
   // Credit notes are printed in date order, and none is dated before its invoice.
-  claim before report.credit_note_text(invoice, _, note, _) {
-    invoice.date <= note.date
+  claim before report.credit_note_text(shown, _, note, _) {
+    shown.date <= note.date
       and every report.credit_note_text(_, _, earlier, _) returned _ { earlier.date <= note.date }
   }
 
   // Each document is laid out with its own figures, rounded as the file says if it says at all.
-  claim before report.invoice_text(invoice, _, taxed) {
-    taxed.rounding == (invoice.tax_rounding else rounding)
+  claim before report.invoice_text(shown, _, taxed) {
+    taxed.rounding == (shown.tax_rounding else rounding)
       and last Books.new returned books
       and identical(taxed, books.invoice)
   }
 
-  claim before report.credit_note_text(invoice, _, _, taxed) {
-    taxed.rounding == (invoice.tax_rounding else rounding)
+  claim before report.credit_note_text(shown, _, _, taxed) {
+    taxed.rounding == (shown.tax_rounding else rounding)
       and last Books.new returned books
       and identical(taxed, books.credit_notes[report.credit_note_text.calls.size])
   }
 
   // Each document has a table of its own cash if the invoice asks for that, and otherwise none has.
   claim if succeeds {
-    every report.invoice_text(invoice, _, _) returned _ {
-      report.payment_text.calls.size == (if invoice.cash_rounding { 1 } else { 0 })
+    every report.invoice_text(shown, _, _) returned _ {
+      report.payment_text.calls.size == (if shown.cash_rounding { 1 } else { 0 })
         and report.refund_text.calls.size
-          == (if invoice.cash_rounding { invoice.credit_notes.size } else { 0 })
+          == (if shown.cash_rounding { shown.credit_notes.size } else { 0 })
     }
   }
 
@@ -92,11 +79,6 @@ fn corrected(
 
   claim before report.refund_text(refund) {
     last cash.settle returned settled and refund == settled.refunds[report.refund_text.calls.size]
-  }
-
-  invoice = json.decode_strict<Invoice>(source)
-  if given_in.get(invoice.number) is some(file) {
-    fail AlreadyGiven { number: invoice.number, file }
   }
 
   bill = Bill(invoice, legacy.tax_rates(invoice))
@@ -130,38 +112,14 @@ fn corrected(
   Corrected { number: invoice.number, text: texts.join("\n") }
 }
 
+// `given_in` has the file that each invoice number was printed from, earlier in this run.
 fn correct_file(file: cli.File, options: Options, given_in: Map<Text, Text>) -> Corrected {
-  rounding: Rounding = if options.tax_by_rate { :rate } else { :line }
-  corrected(io.read(file.path()), options.documents_only, rounding, given_in) catch e {
-    message: Text = match e {
-      io.Error(error) => "{error.reason}"
-      json.Error(error) => "{error}"
-      AlreadyGiven(given) => "invoice {given.number} was already given in {given.file}"
-      legacy.NoRate(missing) => "invoice line {missing.line}: {missing.reason}"
-      glue.LibraryError(error) => "the older routine failed: {error}"
-      bill.Problem(:blank_number) => "the invoice number is blank"
-      bill.Problem(:blank_customer) => "the customer is blank"
-      bill.Problem(:blank_currency) => "the currency is blank"
-      bill.Problem(:no_cents(currency)) => "the currency {currency} doesn't have two decimal places"
-      bill.Problem(:too_much) => "the prices come to more than {written(max_amount)}"
-      bill.Problem(:excludes_missing_line(name, line)) =>
-        "the discount \"{name}\" excludes line {line}, which isn't on the invoice"
-      credits.Problem(:missing_line(note, line)) =>
-        "credit note {note} credits line {line}, which isn't on the invoice"
-      credits.Problem(:too_many(note, line, left)) =>
-        "credit note {note} credits more of line {line} than the {left} left"
-      credits.Problem(:blank_number) => "a credit note's number is blank"
-      credits.Problem(:repeated(note)) => "credit note {note} is listed twice"
-      credits.Problem(:before_invoice(note)) => "credit note {note} is dated before its invoice"
-      credits.Problem(:out_of_order(note, ahead)) =>
-        "credit note {note} is dated before {ahead}, which is listed ahead of it"
-      discounts.TooLarge(discount) =>
-        "the discount \"{discount.name}\" is {written(discount.amount)}, "
-          + "but its lines have only {written(discount.base)} left"
-    }
-
-    fail Refusal { message }
+  invoice = Invoice.from_json(io.read(file.path()))
+  if given_in.get(invoice.number) is some(earlier) {
+    fail AlreadyGiven { number: invoice.number, file: earlier }
   }
+
+  corrected(invoice, options.documents_only, if options.tax_by_rate { :rate } else { :line })
 }
 
 fn print(next: Corrected, separator: Str) { io.write_stdout(separator + next.text) }
@@ -172,7 +130,7 @@ fn main() -> u8 {
   for file in options.files {
     invariant every print(earlier, _) returned _ { given_in.has(earlier.number) }
 
-    next = correct_file(file, options, given_in) catch refusal {
+    next = refusals.worded(() => correct_file(file, options, given_in)) catch refusal {
       exit_code = io.report(1, "penny: {file}: {system.unquoted_line(refusal.message)}")
       continue
     }

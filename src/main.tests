@@ -1,5 +1,6 @@
 // These tests run the real main, and the real Python module, on a simulated machine. Shared
 // helpers come first. The tests then go from whole runs to one kind of rule at a time.
+import json
 import time
 import server/scenarios { CommandResult, run_command, start_command, write_file }
 import ./invoice { CreditNote, Item, Line }
@@ -15,6 +16,11 @@ const run_files: [(Str, Str)] = embed "../test/runs/"
 
 fn with_tool(scene: fn()) {
   scenarios.run(main, autostart: false, files: [("bookshop.json", bookshop)], scene)
+}
+
+// What's printed for one file. This needs no machine, and passes on a failure as it is.
+fn output_for(source: [u8], documents_only: Bool) -> Text {
+  corrected(Invoice.from_json(source), documents_only, :line).text
 }
 
 fn file_in(folder: Str, name: Str) -> Text {
@@ -159,7 +165,7 @@ test "credit notes return the tax that was charged, though the rate has changed 
       ]
     }
     """
-  printed = corrected(source.bytes, documents_only: false).text
+  printed = output_for(source.bytes, documents_only: false)
   expect squeezed(printed).lines().filter(each => each.contains("%")) == [
     "1 Lamp 3 100.00 16% 0.00 300.00 48.00 348.00",
     "16% 300.00 48.00",
@@ -178,7 +184,7 @@ test "an invoice's text can't forge a line or control the terminal" {
     source = source.replace(text, `a\n\u001b[2J`)
   }
 
-  printed = corrected(source.bytes, documents_only: false).text
+  printed = output_for(source.bytes, documents_only: false)
   expect not printed.has(27) and printed.lines().size == bookshop_output.lines().size
 }
 
@@ -265,13 +271,13 @@ test "a discount or a credit note that doesn't fit is refused, and uses no numbe
 
 test "an invoice needs a line, and a credit note an item" {
   header = bookshop.cut_text(`"lines"`).0
-  expect corrected("{header}\"lines\": []}".bytes, documents_only: true) fails json.Error {
+  expect output_for("{header}\"lines\": []}".bytes, documents_only: true) fails json.Error {
     path: "lines",
     ..,
   }
 
   emptied = bookshop.replace(`[{ "line": 1, "quantity": 1 }]`, "[]")
-  expect corrected(emptied.bytes, documents_only: true) fails json.Error {
+  expect output_for(emptied.bytes, documents_only: true) fails json.Error {
     path: "credit_notes[0].items",
     ..,
   }
@@ -337,12 +343,12 @@ test "a field is blank whichever white space it has" with scenarios {
 
 test "no other character is white space" {
   source = bookshop.replace(each(Identifier.all).value, each(`\f`, `\u000b`, `\u00a0`, `\u200b`))
-  expect corrected(source.bytes, documents_only: true).text.count("===\n") == 3
+  expect output_for(source.bytes, documents_only: true).count("===\n") == 3
 }
 
 test "a field that's accepted is printed with its spaces" {
   value = each(Identifier.all).value
-  expect corrected(bookshop.replace(value, " {value} ").bytes, documents_only: false).text
+  expect output_for(bookshop.replace(value, " {value} ").bytes, documents_only: false)
     == bookshop_output.replace(value, " {value} ")
 }
 
@@ -455,7 +461,7 @@ test "a credit note that's older than the one ahead of it is refused" with scena
 
 test "credit notes may have the invoice's date, and are then priced as they're listed" {
   source = json.encode(mugs([credit("C2", 2), credit("C1", 2)]))
-  expect squeezed(corrected(source, documents_only: true).text)
+  expect squeezed(output_for(source, documents_only: true))
       .lines()
       .filter(each => each.starts_with("===") or each.contains("Totals"))
     == [
@@ -542,7 +548,7 @@ test "there's no cash table unless cash_rounding is true" with scenarios {
 test "any other cash_rounding refuses the file" {
   value = each(`"true"`, `"false"`, `""`, "0", "1", "[]", "[true]", `{}`)
   source = file_in("cash", "lamp.json").replace("true", value)
-  expect corrected(source.bytes, documents_only: true) fails json.Error {
+  expect output_for(source.bytes, documents_only: true) fails json.Error {
     path: "cash_rounding",
     ..,
   }
@@ -551,8 +557,6 @@ test "any other cash_rounding refuses the file" {
 test "three mugs that come back one by one are refunded just what was paid for them" {
   notes = [credit("C1", 5), credit("C2", 6), credit("C3", 7)]
   source = json.encode(Invoice { ..german("A1", [line(9.1, 3)], notes), cash_rounding: true })
-  expect corrected(source, documents_only: true).text
-      .lines()
-      .filter(each => each.starts_with("To "))
+  expect output_for(source, documents_only: true).lines().filter(each => each.starts_with("To "))
     == ["To pay    32.50", "To refund  10.85", "To refund  10.80", "To refund  10.85"]
 }
