@@ -13,7 +13,7 @@ import ./report { figure_cells }
 import ./tax { Rounding }
 
 // What the reasons for an invoice's differences, and its credit notes', are drawn from.
-pub data Explainer { invoice: read Invoice, bill: read Bill, compared: read Comparison }
+pub data Explainer { invoice: read Invoice, bill: read Bill, compared: Comparison }
 
 pub fn Explainer.text(self, taxed: Taxed, account: Account) -> Text {
   proved require ends_at(account, taxed.document)

@@ -7,13 +7,10 @@ import io
 import system
 import ./bill { Bill }
 import ./books { Books, totals_are_sound }
-import ./cash
-import ./comparison
-import ./explanation { Explainer }
 import ./invoice { Invoice }
 import ./legacy
+import ./printout
 import ./refusals { AlreadyGiven }
-import ./report
 import ./tax { Rounding }
 
 // Corrects invoices, and traces each penny of difference from the older routine.
@@ -38,78 +35,27 @@ claim before print(next, _) {
 
 claim never uses Stdout except [print, cli.read, cli.report]
 
-// `rounding` is for an invoice that doesn't choose its own.
-fn corrected(invoice: Invoice, documents_only: Bool, rounding: Rounding) -> Corrected {
+// `default_rounding` is for an invoice that doesn't choose its own.
+fn corrected(invoice: Invoice, documents_only: Bool, default_rounding: Rounding) -> Corrected {
   claim if succeeds {
-    every report.invoice_text(shown, _, _) returned _ { shown.number == result.number }
+    result.number == invoice.number and last printout.text returned text and result.text == text
   }
 
-  // Credit notes are printed in date order, and none is dated before its invoice.
-  claim before report.credit_note_text(shown, _, note, _) {
-    shown.date <= note.date
-      and every report.credit_note_text(_, _, earlier, _) returned _ { earlier.date <= note.date }
-  }
-
-  // Each document is laid out with its own figures, rounded as the file says if it says at all.
-  claim before report.invoice_text(shown, _, taxed) {
-    taxed.rounding == (shown.tax_rounding else rounding)
+  // What's laid out is this invoice's own figures, rounded as the file says if it says at all.
+  claim before printout.text(shown, _, given, _) {
+    chosen = invoice.tax_rounding else default_rounding
+    identical(shown, invoice)
+      and given.invoice.rounding == chosen
+      and given.credit_notes.all(note => note.rounding == chosen)
       and last Books.new returned books
-      and identical(taxed, books.invoice)
+      and identical(given, books)
   }
 
-  claim before report.credit_note_text(shown, _, _, taxed) {
-    taxed.rounding == (shown.tax_rounding else rounding)
-      and last Books.new returned books
-      and identical(taxed, books.credit_notes[report.credit_note_text.calls.size])
-  }
-
-  // Each document has a table of its own cash if the invoice asks for that, and otherwise none has.
-  claim if succeeds {
-    every report.invoice_text(shown, _, _) returned _ {
-      report.payment_text.calls.size == (if shown.cash_rounding { 1 } else { 0 })
-        and report.refund_text.calls.size
-          == (if shown.cash_rounding { shown.credit_notes.size } else { 0 })
-    }
-  }
-
-  claim before cash.settle(given) { last Books.new returned books and identical(given, books) }
-  claim before report.payment_text(payment) {
-    last cash.settle returned settled and payment == settled.payment
-  }
-
-  claim before report.refund_text(refund) {
-    last cash.settle returned settled and refund == settled.refunds[report.refund_text.calls.size]
-  }
-
+  rounding = invoice.tax_rounding else default_rounding
   bill = Bill(invoice, legacy.tax_rates(invoice))
-  books = Books(bill, invoice.credit_notes, invoice.tax_rounding else rounding)
-
-  var texts: List<Text> = [report.invoice_text(invoice, bill, books.invoice)]
-  for index, note in invoice.credit_notes {
-    texts.push(report.credit_note_text(invoice, bill, note, books.credit_notes[index]))
-  }
-
-  if invoice.cash_rounding {
-    proof totals_are_sound(bill, invoice.credit_notes, invoice.tax_rounding else rounding)
-    settled = cash.settle(books)
-    texts[0].add("\n{report.payment_text(settled.payment)}")
-    for index, refund in settled.refunds {
-      invariant report.refund_text.calls.size == index
-
-      texts[index + 1].add("\n{report.refund_text(refund)}")
-    }
-  }
-
-  if not documents_only {
-    compared = comparison.compare(invoice, bill, books)
-    explainer = Explainer { invoice, bill, compared }
-    texts[0].add("\n{explainer.text(books.invoice, compared.invoice)}")
-    for index, note in books.credit_notes {
-      texts[index + 1].add("\n{explainer.text(note, compared.credit_notes[index])}")
-    }
-  }
-
-  Corrected { number: invoice.number, text: texts.join("\n") }
+  books = Books(bill, invoice.credit_notes, rounding)
+  proof totals_are_sound(bill, invoice.credit_notes, rounding)
+  Corrected { number: invoice.number, text: printout.text(invoice, bill, books, documents_only) }
 }
 
 // `given_in` has the file that each invoice number was printed from, earlier in this run.
