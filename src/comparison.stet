@@ -15,13 +15,12 @@ pub data Comparison {
   credit_notes: List<Account>,
 }
 
+// What each document came to in each run that had a step done the new way.
+data Stages { invoice: List<Stage>, credit_notes: List<List<Stage>> }
+
 // Says that each stage for a discount is for one that the routines disagree on.
-spec fn only_differences(
-  stages: [List<Stage>],
-  old_spreads: [OldSpread],
-  spreads: [Spread],
-) -> Bool {
-  every each in stages, stage in each {
+spec fn only_differences(stages: [Stage], old_spreads: [OldSpread], spreads: [Spread]) -> Bool {
+  every stage in stages {
     if stage.step is :discount(index) {
       0 <= index < old_spreads.size <= spreads.size
         and old_spreads[index]
@@ -30,14 +29,19 @@ spec fn only_differences(
   }
 }
 
+spec fn Stages.are_differences(self, old_spreads: [OldSpread], spreads: [Spread]) -> Bool {
+  only_differences(@invoice, old_spreads, spreads)
+    and every note in @credit_notes { only_differences(note, old_spreads, spreads) }
+}
+
 pub fn compare(invoice: Invoice, bill: Bill, books: Books) -> Comparison {
   // Each account starts at what the older routine, left to itself, gave for that document.
-  claim before Legacy.price(asked) { identical(asked, invoice) }
+  claim before OldInvoice.new(asked) { identical(asked, invoice) }
   claim if succeeds {
-    last Legacy.price returned priced
-      and priced.size > books.credit_notes.size
-      and starts_at(result.invoice, priced[0])
-      and every at, each in result.credit_notes { starts_at(each, priced[at + 1]) }
+    last OldInvoice.price returned priced
+      and priced.credit_notes.size >= books.credit_notes.size
+      and starts_at(result.invoice, priced.invoice)
+      and every at, each in result.credit_notes { starts_at(each, priced.credit_notes[at]) }
   }
 
   // Every document has an account, which ends at its own corrected figures.
@@ -59,15 +63,13 @@ pub fn compare(invoice: Invoice, bill: Bill, books: Books) -> Comparison {
   }
 
   notes = books.credit_notes
-
-  // Both lists have the invoice first, and then its credit notes.
-  originals = Legacy.price(invoice)
-  var stages = List.filled(1 + notes.size, List<Stage>())
-
   old_invoice = OldInvoice.new(invoice)
+  original = old_invoice.price()
+
+  var stages = Stages { invoice: [], credit_notes: List.filled(notes.size, List<Stage>()) }
   var old_spreads = List<OldSpread>()
   for index, spread in bill.spreads {
-    invariant only_differences(stages, old_spreads, bill.spreads)
+    invariant stages.are_differences(old_spreads, bill.spreads)
 
     old_spreads.push(old_invoice.spread(index))
 
@@ -75,8 +77,10 @@ pub fn compare(invoice: Invoice, bill: Bill, books: Books) -> Comparison {
     if old_spreads[index] == OldSpread { amount: spread.amount, shares: spread.shares } { continue }
 
     given = bill.spreads[..index + 1].map(each => each.amount)
-    for at, priced in old_invoice.price_after(given, spread.left) {
-      stages[at].push(Stage { step: :discount(index), priced })
+    run = old_invoice.price_after(given, spread.left)
+    stages.invoice.push(Stage { step: :discount(index), priced: run.invoice })
+    for at, priced in run.credit_notes {
+      stages.credit_notes[at].push(Stage { step: :discount(index), priced })
     }
   }
 
@@ -84,18 +88,18 @@ pub fn compare(invoice: Invoice, bill: Bill, books: Books) -> Comparison {
     note.by_line.rows.map(row => bill.charges[row.line - 1].amount_in(row.figures))
   })
 
-  for at, priced in Legacy.price_credits(invoice, amounts) {
-    invariant only_differences(stages, old_spreads, bill.spreads)
+  for at, priced in old_invoice.price_credits(amounts) {
+    invariant stages.are_differences(old_spreads, bill.spreads)
 
-    stages[at + 1].push(Stage { step: :part_returned, priced })
+    stages.credit_notes[at].push(Stage { step: :part_returned, priced })
   }
 
   Comparison {
     old_spreads,
-    invoice: Account(originals[0], stages[0], books.invoice),
+    invoice: Account(original.invoice, stages.invoice, books.invoice),
     credit_notes: List.filled_by(
       notes.size,
-      at => Account(originals[at + 1], stages[at + 1], notes[at]),
+      at => Account(original.credit_notes[at], stages.credit_notes[at], notes[at]),
     ),
   }
 }

@@ -3,7 +3,7 @@
 from decimal import Decimal
 
 import billing
-from stet import Figures, Off, OldSpread, Priced, UnknownRate
+from stet import Figures, Off, OldBooks, OldSpread, Priced, UnknownRate
 
 # Cents have to fit in 64 bits, with room to add and subtract them.
 MAX_FIGURES = 1e16
@@ -52,15 +52,16 @@ def to_priced(rows):
     return Priced(lines, totals)
 
 
+def to_books(documents):
+    invoice, *credit_notes = map(to_priced, documents)
+    return OldBooks(invoice, credit_notes)
+
+
 def tax_rate(country, category, date):
     try:
         return billing.tax_rate(country, category, date)
     except LookupError as error:
         raise UnknownRate(str(error))
-
-
-def price(invoice):
-    return [to_priced(rows) for rows in billing.price(to_invoice(invoice))]
 
 
 def take_off(amounts, shares):
@@ -86,6 +87,9 @@ class OldInvoice:
     def new(invoice):
         return OldInvoice(invoice)
 
+    def price(self):
+        return to_books(billing.price(self.invoice))
+
     def spread(self, index):
         off, shares = self.spreads[index]
         amount, *shares = to_money([off, *(shares.get(at, 0.0) for at in range(len(self.invoice["lines"])))])
@@ -96,10 +100,8 @@ class OldInvoice:
         for off, shares in self.spreads[len(given) :]:
             take_off(amounts, shares)
             total += off
-        return [to_priced(rows) for rows in billing.documents(self.invoice, amounts, total)]
+        return to_books(billing.documents(self.invoice, amounts, total))
 
-
-def price_credits(invoice, amounts):
-    old = to_invoice(invoice)
-    notes = zip(old["credit_notes"], amounts, strict=True)
-    return [to_priced(billing.figures(old, items, to_floats(parts))) for items, parts in notes]
+    def price_credits(self, amounts):
+        notes = zip(self.invoice["credit_notes"], amounts, strict=True)
+        return [to_priced(billing.figures(self.invoice, items, to_floats(parts))) for items, parts in notes]

@@ -11,6 +11,8 @@ pub data UnknownRate { message: Text }
 // The figures on an invoice or a credit note. Unlike a Document's, they needn't add up.
 pub data Priced { rows: List<Figures>, totals: Figures }
 
+pub data OldBooks { invoice: Priced, credit_notes: List<Priced> }
+
 pub data OldSpread { amount: Money, shares: List<Money> }
 
 // An invoice that Python keeps, so that it can be priced many times but is only passed once.
@@ -20,21 +22,21 @@ pub port Legacy {
   // Returns the rate as a fraction, or none for a line that's exempt.
   tax_rate(country: Str, category: Str, date: time.Date) readonly -> F64? fails UnknownRate
 
-  // Returns the old figures: the invoice's, and then each credit note's.
-  price(invoice: Invoice) readonly -> List<Priced> fails glue.LibraryError
+  OldInvoice.new(invoice: Invoice) readonly -> OldInvoice fails glue.LibraryError
 
-  OldInvoice.new(invoice: Invoice) readonly -> OldInvoice
+  // Returns the figures from the older routine's own, untouched run.
+  OldInvoice.price(self) readonly -> OldBooks fails glue.LibraryError
 
   // Returns what the older routine, left to itself, gives for the discount at this index.
   OldInvoice.spread(self, index: Int) readonly -> OldSpread fails glue.LibraryError
 
   // Like `price`, taking over after the first few discounts, which gave `given` and left `left`.
   // The later ones aren't spread again, and keep their old amounts and shares.
-  OldInvoice.price_after(self, given: [Amount], left: [Amount]) readonly -> List<Priced>
+  OldInvoice.price_after(self, given: [Amount], left: [Amount]) readonly -> OldBooks
     fails glue.LibraryError
 
-  // Returns each credit note's figures, taking over once its items' amounts are known.
-  price_credits(invoice: Invoice, amounts: [List<Money>]) readonly -> List<Priced>
+  // Like the `credit_notes` of `price`, taking over once their items' amounts are known.
+  OldInvoice.price_credits(self, amounts: [List<Money>]) readonly -> List<Priced>
     fails glue.LibraryError
 }
 

@@ -34,22 +34,23 @@ const old_third = Figures { discount: 3.33, net: 6.67, tax: 1.33, total: 8 }
 const first_third = Figures { discount: 3.34, net: 6.66, tax: 1.33, total: 7.99 }
 
 test "the old figures arrive as they are, though they don't add up" {
-  expect OldInvoice.new(thirds()).spread(0) == OldSpread { amount: 10, shares: [3.33, 3.33, 3.33] }
-  expect Legacy.price(thirds()) == [
-    Priced {
+  old_invoice = OldInvoice.new(thirds())
+  expect old_invoice.spread(0) == OldSpread { amount: 10, shares: [3.33, 3.33, 3.33] }
+  expect old_invoice.price() == OldBooks {
+    invoice: Priced {
       rows: [old_third, old_third, old_third],
       totals: Figures { discount: 10, net: 20, tax: 4, total: 24 },
     },
-    Priced { rows: [old_third], totals: old_third },
-  ]
+    credit_notes: [Priced { rows: [old_third], totals: old_third }],
+  }
 }
 
 test "the older routine can take over at any point" {
   old_invoice = OldInvoice.new(thirds())
-  expect old_invoice.price_after([], [10, 10, 10]) == Legacy.price(thirds())
-  expect old_invoice.price_after([10], [6.66, 6.67, 6.67])[0].rows
+  expect old_invoice.price_after([], [10, 10, 10]) == old_invoice.price()
+  expect old_invoice.price_after([10], [6.66, 6.67, 6.67]).invoice.rows
     == [first_third, old_third, old_third]
-  expect Legacy.price_credits(thirds(), [[6.66]])
+  expect old_invoice.price_credits([[6.66]])
     == [Priced { rows: [first_third], totals: first_third }]
 }
 
@@ -59,11 +60,12 @@ test "a later discount keeps what it was given, once an earlier one is corrected
   expect old_invoice.spread(1) == OldSpread { amount: 1.12, shares: [1.12] }
 
   figures = Figures { discount: 1.36, net: 3.34, tax: 0.67, total: 4.01 }
-  expect old_invoice.price_after([0.24], [4.46]) == [Priced { rows: [figures], totals: figures }]
+  expect old_invoice.price_after([0.24], [4.46])
+    == OldBooks { invoice: Priced { rows: [figures], totals: figures }, credit_notes: [] }
 }
 
 test "old figures that run away are a failure and not a crash" {
-  expect Legacy.price(runaway()) fails glue.LibraryError {
+  expect OldInvoice.new(runaway()).price() fails glue.LibraryError {
     message: "OverflowError: its figures are too large to compare",
   }
 }
