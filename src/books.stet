@@ -109,7 +109,8 @@ pub fn Books.new(bill: Bill, notes: [CreditNote], rounding: Rounding) -> Books {
   claim if succeeds and rounding is :rate { is_chain(result.credit_notes, bill.charges) }
 
   issued = credits.issue(bill, notes)
-  proof documents_fit(bill, notes)
+  proof bill_fits(bill)
+  proof notes_fit(bill, notes)
   match rounding {
     :line => Books {
       invoice: by_line(bill.document),

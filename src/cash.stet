@@ -1,4 +1,6 @@
 // What changes hands at a counter whose smallest coin is 0.05.
+part proofs/cash
+
 import ./bill { Bill }
 import ./books {
   Books, Taxed, cents_credited, everything_comes_back, has_sound_totals, is_all_returned,
@@ -103,19 +105,6 @@ pub proof fn later_notes_change_no_refund(
       refunds_agree(fewer, all, at)
     }
   }
-}
-
-proof fn refunds_agree(short: Books, long: Books, at: Int) {
-  require has_sound_totals(short), has_sound_totals(long)
-  require 0 <= at < short.credit_notes.size <= long.credit_notes.size
-  require every index, note in short.credit_notes {
-    note.document.totals == long.credit_notes[index].document.totals
-  }
-
-  claim settle(short).refunds[at] == settle(long).refunds[at]
-
-  // A refund goes by nothing but its own total, and the sum of those before it.
-  prove cents_credited(short.credit_notes[..at]) == cents_credited(long.credit_notes[..at])
 }
 
 fn cash_for(total: Money, amount: Money) -> Cash {

@@ -301,13 +301,6 @@ fn price(note: CreditNote, bill: Bill, edit returned: List<Row>) -> Document {
       cents(document.totals, column) + cents(figures, column) <= cents(bill.document.totals, column)
     }
 
-    prove cents(document.totals, :discount) + cents(figures, :discount)
-      <= cents(bill.document.totals, :discount)
-    prove cents(document.totals, :net) + cents(figures, :net) <= cents(bill.document.totals, :net)
-    prove cents(document.totals, :tax) + cents(figures, :tax) <= cents(bill.document.totals, :tax)
-    prove cents(document.totals, :total) + cents(figures, :total)
-      <= cents(bill.document.totals, :total)
-
     document.add(Row {
       line: item.line,
       quantity: item.quantity,

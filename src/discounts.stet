@@ -1,4 +1,6 @@
 // Spreads discounts over an invoice's lines in whole cents.
+part proofs/discounts
+
 import ./money { Amount, Money, Percent, fraction, hundred_percent, is_rounded }
 
 pub type Off = percent(Percent) | amount(Amount)
@@ -126,22 +128,6 @@ pub spec fn all_fit(discounts: [Discount], listed: [Amount]) -> Bool {
       not is_too_large(discounts[earlier.size], left_after(earlier, listed))
     }
   }
-}
-
-// The discounts can only fall one way.
-proof fn spreads_agree(
-  short: [Spread],
-  long: [Spread],
-  discounts: [Discount],
-  listed: [Amount],
-  at: Int,
-) {
-  require are_first_spreads(short, discounts, listed), are_first_spreads(long, discounts, listed)
-  require 0 <= at < short.size <= long.size
-
-  claim short[at] == long[at]
-
-  if at > 0 { spreads_agree(short, long, discounts, listed, at - 1) }
 }
 
 // Applies the discounts in order, each to what the earlier ones left.

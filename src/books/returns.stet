@@ -53,7 +53,7 @@ pub proof fn each_group_comes_back(bill: Bill, notes: [CreditNote], rounding: Ro
       )
     } by {
       prove books.credit_notes[..notes.size] == books.credit_notes
-      documents_fit(bill, notes)
+      notes_fit(bill, notes)
       group_follows_prices(
         group,
         books,
@@ -97,7 +97,7 @@ pub proof fn everything_comes_back(bill: Bill, notes: [CreditNote], rounding: Ro
     }
   } by {
     if Books(bill, notes, rounding) returns books {
-      documents_fit(bill, notes)
+      notes_fit(bill, notes)
       issued = credits.issue(bill, notes)
       prove every at, each in books.credit_notes {
         each.by_line == issued[at] and is_sound(issued[at], bill.charges)

@@ -60,6 +60,7 @@ proof fn notes_by_line(
   }
 }
 
+// No invoice that was priced by line is too large to be rounded by rate.
 proof fn bill_fits(bill: Bill) {
   claim is_sound(bill.document, bill.charges)
   claim every group: Group {
@@ -86,13 +87,8 @@ proof fn first_lines_fit(rows: [Row], charges: [Charge], count: Int) {
   if count > 0 { first_lines_fit(rows, charges, count - 1) }
 }
 
-// Nothing that was priced by line is too large to be rounded by rate.
-proof fn documents_fit(bill: Bill, notes: [CreditNote]) {
-  claim is_sound(bill.document, bill.charges)
-  claim every group: Group {
-    sum_in(group, bill.document.rows, bill.charges, price_column(group)) <= max_amount.units
-  }
-
+// No credit note that was priced by line is too large to be rounded by rate.
+proof fn notes_fit(bill: Bill, notes: [CreditNote]) {
   claim if credits.issue(bill, notes) returns issued {
     every each in issued { is_sound(each, bill.charges) }
   }
