@@ -12,15 +12,15 @@ import ./summary { sum_at }
 import ./tax { Rate, Rounding }
 
 // What each group's prices come to after discounts. A group that has had no row isn't listed.
-pub type Tally = Map<Group, Amount>
+pub type GroupPrices = Map<Group, Amount>
 
 // An invoice or a credit note. `document` is what's printed.
 pub data Taxed {
   rounding: Rounding,
   by_line: Document,
   document: Document,
-  earlier: Tally = Map(),  // by rate, what the credit notes before this one came to
-  so_far: Tally = Map(),   // the same, with this document's own rows
+  earlier: GroupPrices = Map(),  // by rate, what the credit notes before this one came to
+  so_far: GroupPrices = Map(),   // the same, with this document's own rows
 }
 
 pub data Books { invoice: Taxed, credit_notes: List<Taxed> }
@@ -113,14 +113,16 @@ pub fn Books.new(bill: Bill, notes: [CreditNote], rounding: Rounding) -> Books {
   proof notes_fit(bill, notes)
   match rounding {
     :line => Books {
-      invoice: by_line(bill.document),
-      credit_notes: issued.map(each => by_line(each)),
+      invoice: keep_by_line(bill.document),
+      credit_notes: issued.map(each => keep_by_line(each)),
     }
     :rate => Books {
-      invoice: by_rate(bill.document, bill.charges, Map()),
-      credit_notes: notes_by_rate(issued, bill.charges),
+      invoice: round_by_rate(bill.document, bill.charges, Map()),
+      credit_notes: round_notes_by_rate(issued, bill.charges),
     }
   }
 }
 
-fn by_line(document: Document) -> Taxed { Taxed { rounding: :line, by_line: document, document } }
+fn keep_by_line(document: Document) -> Taxed {
+  Taxed { rounding: :line, by_line: document, document }
+}

@@ -255,7 +255,7 @@ fn check_dates(notes: [CreditNote], invoiced: Date) {
   }
 }
 
-// `returned` has a row for each of the invoice's lines, with all that has been credited for it.
+// `returned` is the tally: a row for each line of the invoice, with all that it has been credited.
 fn price(note: CreditNote, bill: Bill, edit returned: List<Row>) -> Document {
   proved require is_tally(returned, bill.charges)
 

@@ -119,65 +119,65 @@ fn Explainer.share_reason(self, index: Int, line: Int) -> Text {
   // left. Each line's part is then nothing.
   (part, whole) = if spread.base == 0 { (0, 1) } else { (before.units, spread.base.units) }
   "its share of {written(spread.amount)} is "
-    + sharing(spread.amount, part, whole, share, old_share)
+    + share_working(spread.amount, part, whole, share, old_share)
 }
 
 fn part_reason(charge: Charge, row: Row) -> Text {
   units = row.earlier + row.quantity
   "{units}/{charge.quantity} of {written(charge.amount)} is "
-    + rounding(charge.amount, units, charge.quantity)
-    + less_earlier(row, fraction(charge.amount, row.earlier, charge.quantity))
+    + fraction_working(charge.amount, units, charge.quantity)
+    + less_clause(credited_by_line(charge, row).map(figures => charge.amount_in(figures)))
 }
 
-fn tax_reason(tax_rounding: Rounding, charge: Charge, row: Row, change: Figures) -> Text {
+fn tax_reason(rounding: Rounding, charge: Charge, row: Row, change: Figures) -> Text {
   amount = fraction(charge.amount, row.earlier + row.quantity, charge.quantity)
-  var working = tax_working(charge.group(), amount)
-  if row.earlier > 0 {
-    by_line = charge.for_units(row.earlier).tax
-    working += match tax_rounding {
-      :line => less(by_line)
-      :rate => ", less {written(by_line)} that would have been credited by line"
-    }
-  }
-
+  working = tax_working(charge.group(), amount)
+    + less_clause(credited_by_line(charge, row)?.tax, was_credited: rounding is :line)
   if change.net + change.tax == change.total { return working }
   "{working}, and the older routine rounds net, tax and total separately"
 }
 
 fn rate_reason(taxed: Taxed, charge: Charge, row: Row, change: Figures) -> Text {
   group = charge.group()
-  var working = tax_working(group, taxed.so_far[group])
-  if taxed.earlier.get(group) is some(earlier) { working += less(group.tax_on(earlier)) }
+  working = tax_working(group, taxed.so_far[group])
+    + less_clause(taxed.earlier.get(group).map(earlier => Money(group.tax_on(earlier))))
 
   :percent(percent) = group.rate else panic("an exempt line has no tax to move")
   amount = charge.amount_in(row.figures)
   whole = tax.divisor(percent, group.includes_tax)
   "{working}; its own tax is "
-    + sharing(amount, percent.units, whole, row.figures.tax, row.figures.tax - change.tax)
+    + share_working(amount, percent.units, whole, row.figures.tax, row.figures.tax - change.tax)
 }
 
 fn tax_working(group: Group, amount: Amount) -> Text {
   :percent(percent) = group.rate else panic("neither routine taxes an exempt line")
   relation = if group.includes_tax { "included in" } else { "of" }
   "{percent_text(percent)} {relation} {written(amount)} is "
-    + rounding(amount, percent.units, tax.divisor(percent, group.includes_tax))
+    + fraction_working(amount, percent.units, tax.divisor(percent, group.includes_tax))
 }
 
-fn less_earlier(row: Row, credited: Money) -> Text {
-  if row.earlier == 0 { "" } else { less(credited) }
+// What the earlier credits for a row's line come to by line, or none if there weren't any.
+fn credited_by_line(charge: Charge, row: Row) -> Figures? {
+  if row.earlier == 0 { none } else { charge.for_units(row.earlier) }
 }
 
-fn less(credited: Money) -> Text { ", less {written(credited)} credited before" }
+// Ends a working with what comes off for earlier credits, if there were any. By rate, a by-line tax
+// isn't what was really credited.
+fn less_clause(earlier: Money?, was_credited: Bool = true) -> Text {
+  amount = earlier else return ""
+  ending = if was_credited { "credited before" } else { "that would have been credited by line" }
+  ", less {written(amount)} {ending}"
+}
 
 // Writes a fraction of an amount, the share that it became, and the one that it had before.
-fn sharing(amount: Amount, part: Int, whole: Int, share: Money, before: Money) -> Text {
+fn share_working(amount: Amount, part: Int, whole: Int, share: Money, before: Money) -> Text {
   rounded_down = amount.mul_div(part, whole, :floor)
   spare = if share == rounded_down { "no spare cent" } else { "a spare cent" }
   "{exactly(amount, part, whole)}: {written(share)} with {spare}, not {written(before)}"
 }
 
 // Writes a fraction of an amount, and what it's rounded to if it isn't whole cents.
-fn rounding(amount: Amount, part: Int, whole: Int) -> Text {
+fn fraction_working(amount: Amount, part: Int, whole: Int) -> Text {
   exact = exactly(amount, part, whole)
   rounded = written(fraction(amount, part, whole))
   if exact == rounded { exact } else { "{exact}: {rounded}" }
@@ -197,4 +197,4 @@ fn exactly(amount: Amount, part: Int, whole: Int) -> Text {
 }
 
 expect exactly(10, 1, 3) == "3.3333..." and exactly(0.25, 1, 2) == "0.125"
-expect rounding(2000, 1, 2) == "1,000.00" and rounding(0.25, 1, 2) == "0.125: 0.13"
+expect fraction_working(2000, 1, 2) == "1,000.00" and fraction_working(0.25, 1, 2) == "0.125: 0.13"

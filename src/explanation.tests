@@ -6,9 +6,9 @@ import ./legacy
 import ./tax { Rounding }
 
 // The account of the invoice's last document, squeezed.
-fn explained(invoice: Invoice, tax_rounding: Rounding = :line) -> Text {
+fn explained(invoice: Invoice, rounding: Rounding = :line) -> Text {
   bill = Bill(invoice, legacy.tax_rates(invoice))
-  books = Books(bill, invoice.credit_notes, tax_rounding)
+  books = Books(bill, invoice.credit_notes, rounding)
   compared = comparison.compare(invoice, bill, books)
   explainer = Explainer { invoice, bill, compared }
   text = explainer.text(

@@ -103,7 +103,7 @@ fn discounts_table(invoice: Invoice, bill: Bill) -> Text {
 
 fn rates_table(bill: Bill, document: Document) -> Text {
   var cells: List<List<Text>> = [["Rate", "Net", "Tax"]]
-  for rate, sum in summary.by_rate(document, bill.charges) {
+  for rate, sum in summary.add_up_by_rate(document, bill.charges) {
     cells.push([rate.text(), written(sum.net), written(sum.tax)])
   }
 

@@ -13,7 +13,7 @@ pub spec fn sum_at(rate: Rate, rows: [Row], charges: [Charge], column: Column) -
 }
 
 // The rates are in the order that they first appear in. `charges` are the invoice's lines.
-pub fn by_rate(document: Document, charges: [Charge]) -> Map<Rate, Figures> {
+pub fn add_up_by_rate(document: Document, charges: [Charge]) -> Map<Rate, Figures> {
   // It lists just the rates that are on the document, each with the sum of its own rows.
   claim every rate: Rate {
     result.has(rate) == document.rows.any(row => is_taxed_at(row, rate, charges))

@@ -1,7 +1,7 @@
 // Rounds tax by rate, starting from documents that were priced by line.
 part of books
 
-fn notes_by_rate(issued: [Document], charges: [Charge]) -> List<Taxed> {
+fn round_notes_by_rate(issued: [Document], charges: [Charge]) -> List<Taxed> {
   proved require every each in issued { is_sound(each, charges) }
   proved require every group: Group {
     priced_in(group, issued, charges, price_column(group)) <= max_amount.units
@@ -18,9 +18,9 @@ fn notes_by_rate(issued: [Document], charges: [Charge]) -> List<Taxed> {
 
   claim is_chain(result, charges)
 
-  var notes = List<Taxed>(), earlier = Tally()
+  var notes = List<Taxed>(), earlier = GroupPrices()
   for at, each in issued {
-    invariant is_chain(notes, charges) and identical(earlier, tally_before(notes, notes.size))
+    invariant is_chain(notes, charges) and identical(earlier, prices_before(notes, notes.size))
     invariant notes.size == at and every index, note in notes {
       note.by_line == issued[index] and is_rounded_by(:rate, note, charges)
     }
@@ -48,7 +48,7 @@ fn notes_by_rate(issued: [Document], charges: [Charge]) -> List<Taxed> {
       first_notes_fit(group, issued, charges, at)
     }
 
-    note = by_rate(each, charges, earlier)
+    note = round_by_rate(each, charges, earlier)
     earlier = note.so_far
     notes.push(note)
   }
@@ -56,7 +56,7 @@ fn notes_by_rate(issued: [Document], charges: [Charge]) -> List<Taxed> {
   notes
 }
 
-fn by_rate(priced: Document, charges: [Charge], earlier: Tally) -> Taxed {
+fn round_by_rate(priced: Document, charges: [Charge], earlier: GroupPrices) -> Taxed {
   proved require is_sound(priced, charges) and has_room(earlier, priced.rows, charges)
 
   claim never panics
@@ -76,7 +76,7 @@ fn by_rate(priced: Document, charges: [Charge], earlier: Tally) -> Taxed {
       == group.rounded_tax(held(result.so_far, group)) - group.rounded_tax(held(earlier, group))
   }
 
-  so_far = tally_after(earlier, priced.rows, charges)
+  so_far = prices_after(earlier, priced.rows, charges)
 
   var taxes = Map<Group, List<Amount>>()
   for group, _ in so_far {
@@ -128,7 +128,7 @@ fn by_rate(priced: Document, charges: [Charge], earlier: Tally) -> Taxed {
   Taxed { rounding: :rate, by_line: priced, document, earlier, so_far }
 }
 
-fn tally_after(earlier: Tally, rows: [Row], charges: [Charge]) -> Tally {
+fn prices_after(earlier: GroupPrices, rows: [Row], charges: [Charge]) -> GroupPrices {
   proved require are_sound(rows, charges) and has_room(earlier, rows, charges)
 
   claim never panics
@@ -140,15 +140,15 @@ fn tally_after(earlier: Tally, rows: [Row], charges: [Charge]) -> Tally {
     result.has(group) == (earlier.has(group) or rows.any(row => is_in(group, row.line, charges)))
   }
 
-  var tally = copy earlier
+  var prices = copy earlier
   for at, row in rows {
     invariant every group: Group {
-      held(tally, group)
+      held(prices, group)
         == held(earlier, group) + sum_in(group, rows[..at], charges, price_column(group))
     }
 
     invariant every group: Group {
-      tally.has(group)
+      prices.has(group)
         == (earlier.has(group) or rows[..at].any(each => is_in(group, each.line, charges)))
     }
 
@@ -158,10 +158,10 @@ fn tally_after(earlier: Tally, rows: [Row], charges: [Charge]) -> Tally {
     }
 
     charge = charges[row.line - 1]
-    tally.get_or_insert(charge.group(), 0) += charge.amount_in(row.figures)
+    prices.get_or_insert(charge.group(), 0) += charge.amount_in(row.figures)
   }
 
-  tally
+  prices
 }
 
 // Returns a tax for every row, which is nothing for a row that's in another group.

@@ -1,7 +1,7 @@
 // The lemmas and invariants behind the claims in books/by_rate.stet.
 part of books
 
-spec fn held(tally: Tally, group: Group) -> Int { tally.get(group)?.units else 0 }
+spec fn held(prices: GroupPrices, group: Group) -> Int { prices.get(group)?.units else 0 }
 
 // The same as `printed_in`, for documents that were priced by line.
 spec fn priced_in(group: Group, documents: [Document], charges: [Charge], column: Column) -> Int {
@@ -27,9 +27,9 @@ spec fn is_sound(document: Document, charges: [Charge]) -> Bool {
   are_sound(document.rows, charges) and document.totals.total.units <= 2 * max_amount.units
 }
 
-spec fn has_room(tally: Tally, rows: [Row], charges: [Charge]) -> Bool {
+spec fn has_room(prices: GroupPrices, rows: [Row], charges: [Charge]) -> Bool {
   every group: Group {
-    held(tally, group) + sum_in(group, rows, charges, price_column(group)) <= max_amount.units
+    held(prices, group) + sum_in(group, rows, charges, price_column(group)) <= max_amount.units
   }
 }
 
@@ -74,17 +74,17 @@ proof fn first_notes_fit(group: Group, issued: [Document], charges: [Charge], at
     <= priced_in(group, issued, charges, price_column(group))
 }
 
-spec fn tally_before(notes: [Taxed], at: Int) -> Tally {
-  if notes.get(at - 1) is some(note) { note.so_far } else { Tally() }
+spec fn prices_before(notes: [Taxed], at: Int) -> GroupPrices {
+  if notes.get(at - 1) is some(note) { note.so_far } else { GroupPrices() }
 }
 
-// Says that each note is just what `by_rate` makes of it, after the one before.
+// Says that each note is just what `round_by_rate` makes of it, after the one before.
 spec fn is_chain(notes: [Taxed], charges: [Charge]) -> Bool {
   every at, note in notes {
-    earlier = tally_before(notes, at)
+    earlier = prices_before(notes, at)
     is_sound(note.by_line, charges)
       and has_room(earlier, note.by_line.rows, charges)
-      and by_rate(note.by_line, charges, earlier) returns _
-      and identical(by_rate(note.by_line, charges, earlier), note)
+      and round_by_rate(note.by_line, charges, earlier) returns _
+      and identical(round_by_rate(note.by_line, charges, earlier), note)
   }
 }
