@@ -142,7 +142,7 @@ Here, "charged" means what's on the corrected invoice, and the credit notes are 
 - All of the Python, including that it returns the right rates and old figures, and giving each line its own rate as an exact percentage.
 - The printed text, including that each figure is in the right cell.
 
-[test/model.py](test/model.py) compares all that the built program prints with a model, on 2,500 random invoices in every country and on both sides of each change of rate, on 1,200 that are rounded by rate, on 600 with cash rounding, and on 200 whose discounts leave nothing. The model gets its old figures from legacy/billing.py too. The same script checks each reason against the pennies that are printed beside it, what the older routine really gave for each discount, and what earlier notes credited.
+[test/random_invoices.py](test/random_invoices.py) compares all that the built program prints with a model, on 2,500 random invoices in every country and on both sides of each change of rate, on 1,200 that are rounded by rate, on 600 with cash rounding, and on 200 whose discounts leave nothing. The model gets its old figures from legacy/billing.py too. The same script checks each reason against the pennies that are printed beside it, what the older routine really gave for each discount, and what earlier notes credited.
 
 ## What's checked at run time
 - A rate from Python is from 0% to 100%, with at most four decimal places.
