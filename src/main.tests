@@ -10,6 +10,8 @@ import ./samples { invoice_of, line, offer, runaway, squeezed }
 
 const bookshop: Str = embed "../examples/bookshop.json"
 const bookshop_output: Str = embed "../examples/bookshop.txt"
+const voucher: Str = embed "../examples/voucher.json"
+const readme: Str = embed "../README.md"
 
 // Each folder has invoices, and what the owner says that each run on them prints.
 const run_files: [(Str, Str)] = embed "../test/runs/"
@@ -121,6 +123,11 @@ test "the example is printed in full" with scenarios {
   with_tool(() => {
     expect run_command("bookshop.json") == CommandResult { stdout: bookshop_output }
   })
+}
+
+test "README.md shows its invoice and that invoice's output just as they are" {
+  expect readme.contains("```json\n{voucher}```")
+  expect readme.contains("```text\n{output_for(voucher.bytes, documents_only: false)}```")
 }
 
 table Run                | folder: Str | output: Str   | command: Str {
