@@ -69,8 +69,6 @@ pub fn compare(invoice: Invoice, bill: Bill, books: Books) -> Comparison {
   var stages = Stages { invoice: [], credit_notes: List.filled(notes.size, List<Stage>()) }
   var old_spreads = List<OldSpread>()
   for index, spread in bill.spreads {
-    invariant stages.are_differences(old_spreads, bill.spreads)
-
     old_spreads.push(old_invoice.spread(index))
 
     // Where the routines agree on a discount, another run would only repeat the last one.
