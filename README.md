@@ -68,7 +68,7 @@ You can name as many files as you like. The option `--documents-only` leaves out
 | A discount | `name`, and `off`, which is `{"percent": 12.5}` or `{"amount": 10.00}` | `excludes`, a list of line numbers |
 | A credit note | `number`, `date`, and `items`, each with a `line` and a `quantity` | |
 
-Lines are numbered from 1, prices are in whole cents, and quantities are in whole units. Tax rates come from the older routine's table for CH, DE, FR and GB. That table is a sample, so check it before you rely on it.
+Lines are numbered from 1, prices are in whole cents, and quantities are in whole units. Tax rates are those of the invoice's date, on its credit notes too. They come from the older routine's table for CH, DE, FR and GB. That table is a sample, so check it before you rely on it.
 
 Keep all of an invoice's credit notes in its one file, in the order that they were issued. Nothing is remembered between runs, so two runs can credit the same units twice.
 
@@ -83,15 +83,15 @@ Amounts are rounded to the nearest cent, and a half goes up. The accounts name t
 | Tax | It's rounded on each line. A credit has the tax on all that's been returned, less the tax credited before. | Each credit is taxed on its own. Net, tax and total are rounded separately. |
 | Tax by rate | If tax is rounded by rate, this leads from the by-line figures to the corrected ones. | There's no such step. |
 
-To find the step behind a penny, `penny` has the older routine price the invoice again with one more step done the new way each time. So if a penny of discount also moves the tax, both are traced to the discount.
+To find the step behind a penny, `penny` runs the older routine in a sandbox, and has it price the invoice again with one more step done the new way each time. So if a penny of discount also moves the tax, both are traced to the discount.
 
 ### Rounding tax by rate
-A file's `tax_rounding` can be `"line"`, which is the usual way, or `"rate"`. At 20%, three lines of 0.12 bear 0.06 by line and 0.07 by rate. Credit notes follow their invoice, so put the choice in the file if you'll add notes later.
+A file's `tax_rounding` can be `"line"`, which is the usual way, or `"rate"`. At 20%, three lines of 0.12 bear 0.06 by line and 0.07 by rate. Credit notes follow their invoice, and by rate each heading ends with "tax rounded by rate". A later run won't know that you used `--tax-by-rate`, so put the choice in the file if you'll add notes later.
 
 By rate, tax is rounded once for each *group*. A group is the lines of one rate whose prices include tax, or those of one rate whose prices don't. Each line gets its own exact tax rounded down, and spare cents go as they do for a discount. A credit note has the rounded tax on all that's been credited in the group, less the group's tax on earlier notes. So one line's tax may come back over or under what that line was charged.
 
 ### Rounding cash to five cents
-If an invoice is settled in coins of 0.05, give it `"cash_rounding": true`. Each document then gets a table with its total, the rounding, and the amount to pay or refund. The amount to pay is the total, to the nearest 0.05. A refund is the total of the credit notes so far, to the nearest 0.05, less the earlier refunds. So three mugs at 10.83 cost 32.50, and one by one they get back 10.85, 10.80 and 10.85.
+If an invoice is settled in coins of 0.05, give it `"cash_rounding": true`. After its summary, each document then gets a table with its total, the rounding, and the amount to pay or refund. The amount to pay is the total, to the nearest 0.05. A refund is the total of the credit notes so far, to the nearest 0.05, less the earlier refunds. So three mugs at 10.83 cost 32.50, and one by one they get back 10.85, 10.80 and 10.85.
 
 ## Limits and exit codes
 A file is refused, with the reason on standard error, in these cases:
@@ -126,7 +126,7 @@ The proofs start once an invoice has been read and its rates looked up, and stop
 - A note's rows are its own items, in their order. Each is less than a cent from its part of the line's price after discounts, and its tax is less than a cent from exact, at the rate that was charged.
 - The notes never return more discount, net amount, tax or total than was charged, and return exactly that once all the units are back. This holds for the whole invoice, in its totals and at each rate, and for any one group. By line it holds for any one line too, and by rate for that line's discount and price after discounts.
 - Cash refunds never come to more than the amount to pay, and come to exactly that once everything is back.
-- No credit or refund is negative, and adding a note at the end changes no earlier one.
+- No credit or refund is negative, and adding a note at the end changes no earlier one, so long as the invoice and its rounding stay the same.
 
 **Both kinds of document**
 - The lines add up to the totals, and net plus tax is the total. The summary has just the document's rates, each with the sum of its lines, and adds up to the totals too.
